@@ -1,0 +1,61 @@
+// Arithmetic modulo the prime 2^127 - 1.
+//
+// Sums in this field never overflow, so they don't depend on the order of their terms. It's wide
+// enough that every 64-bit key is a different element.
+
+pub const prime: i128 = 0x7fff_ffff_ffff_ffff_ffff_ffff_ffff_ffff
+
+pub type Element = i128 where 0 <= it < prime
+
+pub fn from_signed(number: Int) -> Element {
+  if number < 0 { prime + number } else { number }
+}
+
+// Returns the integer nearest to 0 that an element stands for.
+pub fn to_signed(a: Element) -> i128 {
+  if a > prime / 2 { a - prime } else { a }
+}
+
+pub fn add(a: Element, b: Element) -> Element { normalize(a - prime + b) }
+
+pub fn subtract(a: Element, b: Element) -> Element { normalize(a - b) }
+
+pub fn negate(a: Element) -> Element { subtract(0, a) }
+
+// Multiplies by a 64-bit number, which takes less than half the work of `multiply`.
+pub fn scale(a: Element, factor: u64) -> Element {
+  low = u64.wrap(a)
+  reduce((a >> 64) * factor + low.mul_high(factor), low *% factor)
+}
+
+pub fn multiply(a: Element, b: Element) -> Element {
+  add(reduce(scale(a, u64(b >> 64)), 0), scale(a, u64.wrap(b)))
+}
+
+// By Fermat's little theorem, the inverse is a^(prime - 2).
+pub fn inverse(a: Element) -> Element {
+  require a != 0
+
+  var power: Element = 1
+  for bit in reverse 0..127 {
+    power = multiply(power, power)
+    if (((prime - 2) >> bit) & 1) == 1 { power = multiply(power, a) }
+  }
+
+  power
+}
+
+// Reduces high * 2^64 + low. Since 2^127 is 1 here, the bits from 127 up are added to the rest.
+fn reduce(high: i128, low: u64) -> Element {
+  require high >= 0
+
+  rest = ((high & 0x7fff_ffff_ffff_ffff) << 64) + low
+  normalize(rest - prime + (high >> 63))
+}
+
+fn normalize(number: i128) -> Element {
+  require -prime <= number < prime
+
+  // The sign is as good as random, so this uses a mask and not a branch.
+  number + ((number >> 127) & prime)
+}
