@@ -7,8 +7,11 @@ pub const prime: i128 = 0x7fff_ffff_ffff_ffff_ffff_ffff_ffff_ffff
 
 pub type Element = i128 where 0 <= it < prime
 
-pub fn from_signed(number: Int) -> Element {
-  if number < 0 { prime + number } else { number }
+pub fn from_signed(number: i128) -> Element {
+  require -prime <= number < prime
+
+  // In a sum the sign is as good as random, so this uses a mask and not a branch.
+  number + ((number >> 127) & prime)
 }
 
 // Returns the integer nearest to 0 that an element stands for.
@@ -16,9 +19,9 @@ pub fn to_signed(a: Element) -> i128 {
   if a > prime / 2 { a - prime } else { a }
 }
 
-pub fn add(a: Element, b: Element) -> Element { normalize(a - prime + b) }
+pub fn add(a: Element, b: Element) -> Element { from_signed(a - prime + b) }
 
-pub fn subtract(a: Element, b: Element) -> Element { normalize(a - b) }
+pub fn subtract(a: Element, b: Element) -> Element { from_signed(a - b) }
 
 pub fn negate(a: Element) -> Element { subtract(0, a) }
 
@@ -50,12 +53,5 @@ fn reduce(high: i128, low: u64) -> Element {
   require high >= 0
 
   rest = ((high & 0x7fff_ffff_ffff_ffff) << 64) + low
-  normalize(rest - prime + (high >> 63))
-}
-
-fn normalize(number: i128) -> Element {
-  require -prime <= number < prime
-
-  // The sign is as good as random, so this uses a mask and not a branch.
-  number + ((number >> 127) & prime)
+  from_signed(rest - prime + (high >> 63))
 }

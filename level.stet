@@ -1,0 +1,53 @@
+// One level of a sketch. It takes any number of keys, and gives them back whenever few enough
+// remain.
+
+import ./algebra/field { Element }
+import ./algebra/power_sums { Term }
+import ./hashes { Seed }
+
+// A key whose net count isn't 0. The count is an i128 because a sum of Ints may not fit in one.
+pub data Survivor { key: Int, count: i128 }
+
+// How many survivors a level can give back.
+pub type Capacity = Size where it >= 1
+
+pub type Level {
+  // The sums of count * key^n, two for each survivor that can be recovered.
+  pub readonly sums: List<Element>,
+  // The sum of count * the key's fingerprint.
+  pub readonly fingerprint: Element,
+}
+
+pub fn Level.new(capacity: Capacity) -> Level {
+  Level { sums: List<Element>.filled(2 * capacity, 0), fingerprint: 0 }
+}
+
+pub fn Level.is_empty(self) -> Bool { @fingerprint == 0 and @sums.all(sum => sum == 0) }
+
+pub fn Level.add(edit self, seed: Seed, key: Int, count: Element) {
+  power_sums.add(edit @sums, Term { point: u64.wrap(key), weight: count })
+  @fingerprint = field.add(@fingerprint, field.scale(count, hashes.fingerprint(seed, key)))
+}
+
+// Returns all of the level's survivors in order of rank, or none if there are too many.
+pub fn Level.recover(self, seed: Seed) -> List<Survivor>? {
+  terms = try power_sums.solve(@sums)
+  var candidates = terms.map(term => {
+    Survivor { key: Int.wrap(term.point), count: field.to_signed(term.weight) }
+  })
+
+  candidates.sort_by(candidate => hashes.rank(seed, candidate.key))
+  if fingerprint_of(candidates, seed) == @fingerprint { candidates } else { none }
+}
+
+// If a list is wrong about some key's count, then whatever the other keys' fingerprints are, at
+// most one of that key's 2^64 possible fingerprints makes the total come out right.
+fn fingerprint_of(survivors: [Survivor], seed: Seed) -> Element {
+  var total: Element = 0
+  for survivor in survivors {
+    count = field.from_signed(survivor.count)
+    total = field.add(total, field.scale(count, hashes.fingerprint(seed, survivor.key)))
+  }
+
+  total
+}
