@@ -1,0 +1,80 @@
+import random
+
+fn seeded(number: Int, capacity: Capacity = default_capacity) -> Sketch {
+  var rng = random.new(number)
+  Sketch.new(rng.bytes(seed_size), capacity)
+}
+
+fn with_keys(take sketch: Sketch, key_count: Size) -> Sketch {
+  for key in 0..key_count { sketch.add(key) }
+  sketch
+}
+
+data Update { key: Int, count: Int }
+
+fn sketch_of(updates: [Update], seed: Int, capacity: Capacity = 3) -> Sketch {
+  var sketch = seeded(seed, capacity)
+  for update in updates { sketch.add(update.key, update.count) }
+  sketch
+}
+
+expect seeded(1).is_empty() and seeded(1).draw() is none and seeded(1).sample(3) == []
+expect with_keys(seeded(1), 100).sample(0) == []
+
+test "the one survivor of many keys is drawn" {
+  var sketch = with_keys(seeded(1), 5000)
+  sketch.add(1234, 6)
+  for key in 0..5000 { sketch.remove(key) }
+  expect not sketch.is_empty()
+  expect sketch.draw() == Survivor { key: 1234, count: 6 }
+  expect sketch.sample(9) == [Survivor { key: 1234, count: 6 }]
+}
+
+test "a net count may be negative, or too large for an Int" {
+  count = each(Int.min_value(), -1, Int.max_value())
+  var sketch = seeded(1)
+  for _ in 0..3 { sketch.remove(-9, count) }
+  expect sketch.draw() == Survivor { key: -9, count: -3 * i128(count) }
+}
+
+test "removing what was added restores it" (seed: Int, kept: List<Update>, undone: List<Update>) {
+  var sketch = sketch_of(undone + kept, seed)
+  for update in undone { sketch.remove(update.key, update.count) }
+  expect sketch == sketch_of(kept, seed)
+}
+
+test "the order of updates doesn't matter" (seed: Int, updates: List<Update>) {
+  var shuffled = copy updates, rng = random.new(seed)
+  rng.shuffle(edit shuffled)
+  expect sketch_of(shuffled, seed) == sketch_of(updates, seed)
+}
+
+test "every survivor is drawn about as often, whatever its count" {
+  var draws = [0; 10]
+  for seed in 0..2000 {
+    var sketch = seeded(seed, 10)
+    for digit in 0..10 { sketch.add(digit << 32, (-10).pow(digit)) }
+    survivor = sketch.draw() else panic("ten keys survive")
+    draws[survivor.key >> 32] += 1
+  }
+
+  // A fair draw stays under this chi-squared value 999 times in 1000.
+  expect F64(draws.sum(times => (times - 200).pow(2))) / 200.0 < 27.9
+}
+
+// Counts how many of 2000 seeds fail to give a sample.
+fn failures(capacity: Capacity, key_count: Size, size: Size) -> Int {
+  var failed = 0
+  for seed in 0..2000 {
+    _ = with_keys(seeded(seed, capacity), key_count).sample(size) catch _ { failed += 1 }
+  }
+
+  failed
+}
+
+// Each limit is the stated chance, plus three standard deviations.
+test "queries fail no more often than stated" {
+  key_count = each(4, 50)
+  expect 0 < failures(3, key_count, 1) <= 2000 / 15 + 34
+  expect 0 < failures(3, key_count, 2) <= 2000 * 5 / 15 + 64
+}
