@@ -29,6 +29,20 @@ pub fn Level.add(edit self, seed: Seed, key: Int, count: Element) {
   @fingerprint = field.add(@fingerprint, field.scale(count, hashes.fingerprint(seed, key)))
 }
 
+pub fn Level.merge(edit self, other: Level) {
+  require other.sums.size == @sums.size
+
+  for at, sum in other.sums { @sums[at] = field.add(@sums[at], sum) }
+  @fingerprint = field.add(@fingerprint, other.fingerprint)
+}
+
+pub fn Level.subtract(edit self, other: Level) {
+  require other.sums.size == @sums.size
+
+  for at, sum in other.sums { @sums[at] = field.subtract(@sums[at], sum) }
+  @fingerprint = field.subtract(@fingerprint, other.fingerprint)
+}
+
 // Returns all of the level's survivors in order of rank, or none if there are too many.
 pub fn Level.recover(self, seed: Seed) -> List<Survivor>? {
   terms = try power_sums.solve(@sums)

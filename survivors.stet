@@ -30,6 +30,18 @@ pub Crowded is Shown {
   fn text(self) -> Text { "a level has more survivors than the sketch's capacity" }
 }
 
+// Why two sketches can't be combined.
+pub type Mismatch = different_seeds | different_capacities
+
+pub Mismatch is Shown {
+  fn text(self) -> Text {
+    match self {
+      :different_seeds => "the sketches were built from different seeds"
+      :different_capacities => "the sketches have different capacities"
+    }
+  }
+}
+
 // Returns an empty sketch. The seed is 16 random bytes, and the updates mustn't depend on it.
 // Memory and the time that an update takes both grow in proportion to the capacity.
 pub fn Sketch.new(seed: [u8], capacity: Capacity = default_capacity) -> Sketch {
@@ -48,6 +60,24 @@ pub fn Sketch.add(edit self, key: Int, count: Int = 1) {
 // Subtracts from a key's net count, which may go below 0.
 pub fn Sketch.remove(edit self, key: Int, count: Int = 1) {
   @levels[level_of(@seed, key)].add(@seed, key, field.from_signed(-i128(count)))
+}
+
+// Adds all of the other sketch's updates to this one.
+pub fn Sketch.merge(edit self, other: Sketch) fails Mismatch {
+  @check_matches(other)
+  for at, level in other.levels { @levels[at].merge(level) }
+}
+
+// Removes all of the other sketch's updates, so the keys that survive are those whose counts
+// differed.
+pub fn Sketch.subtract(edit self, other: Sketch) fails Mismatch {
+  @check_matches(other)
+  for at, level in other.levels { @levels[at].subtract(level) }
+}
+
+fn Sketch.check_matches(self, other: Sketch) fails Mismatch {
+  if @seed != other.seed { fail :different_seeds }
+  if @capacity != other.capacity { fail :different_capacities }
 }
 
 // Whether every key has canceled out.

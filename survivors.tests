@@ -49,6 +49,37 @@ test "the order of updates doesn't matter" (seed: Int, updates: List<Update>) {
   expect sketch_of(shuffled, seed) == sketch_of(updates, seed)
 }
 
+test "merging joins streams, and subtracting parts them" (
+  seed: Int,
+  a: List<Update>,
+  b: List<Update>,
+) {
+  var sketch = sketch_of(a, seed)
+  sketch.merge(sketch_of(b, seed))
+  expect sketch == sketch_of(a + b, seed)
+  sketch.subtract(sketch_of(a, seed))
+  expect sketch == sketch_of(b, seed)
+}
+
+test "a seed that differs in any byte is refused, and nothing changes" {
+  var seed = [u8(0); seed_size]
+  before = with_keys(Sketch.new(seed), 5)
+  seed[each(0..seed_size)] = 1
+  other = with_keys(Sketch.new(seed), 5)
+
+  var sketch = copy before
+  expect sketch.merge(other) fails :different_seeds
+  expect sketch.subtract(other) fails :different_seeds
+  expect sketch == before
+}
+
+test "another capacity is refused, even in an empty sketch" {
+  var sketch = seeded(1, 4)
+  other = seeded(1, each(3, 5))
+  expect sketch.merge(other) fails :different_capacities
+  expect sketch.subtract(other) fails :different_capacities
+}
+
 test "every survivor is drawn about as often, whatever its count" {
   var draws = [0; 10]
   for seed in 0..2000 {
