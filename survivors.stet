@@ -23,6 +23,9 @@ pub type Sketch { seed: Seed, pub readonly capacity: Capacity, levels: List<Leve
 // Sketches with the same seed, capacity and net counts are equal, whatever their histories.
 pub Sketch is Equal
 
+// The survivors that could be recovered, in random order. If they're partial, more keys survive.
+pub type Recovery = complete(List<Survivor>) | partial(List<Survivor>)
+
 // A query needed a level that has more survivors than the sketch's capacity.
 pub data Crowded {}
 
@@ -100,6 +103,27 @@ pub fn Sketch.sample(self, size: Size) -> List<Survivor> fails Crowded {
 
   found.truncate(size)
   found
+}
+
+// Returns as many survivors as it can. That's all of them if there are no more than the capacity.
+pub fn Sketch.recover(self) -> Recovery {
+  var found = List<Survivor>(), is_complete = true
+  for level in reverse @levels {
+    match level.recover(@seed) {
+      some(survivors) => found.append(survivors)
+      none => is_complete = false
+    }
+  }
+
+  if is_complete { :complete(found) } else { :partial(found) }
+}
+
+// Returns keys whose net counts differ, each with this sketch's count minus the other's. That's all
+// of them if there are no more than the capacity, however many keys the two streams share.
+pub fn Sketch.differences(self, other: Sketch) -> Recovery fails Mismatch {
+  var difference = copy self
+  difference.subtract(other)
+  difference.recover()
 }
 
 // The lower a key's rank, the sparser its level.

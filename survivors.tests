@@ -109,3 +109,76 @@ test "queries fail no more often than stated" {
   expect 0 < failures(3, key_count, 1) <= 2000 / 15 + 34
   expect 0 < failures(3, key_count, 2) <= 2000 * 5 / 15 + 64
 }
+
+test "a few differences between two large streams are all found" {
+  ours = with_keys(seeded(1), 5000)
+  var theirs = copy ours
+  expect ours.differences(theirs) == :complete([])
+
+  theirs.remove(17)
+  theirs.add(4000, 2)
+  :complete(found) = ours.differences(theirs) else panic("only two keys differ")
+  expect found.map(survivor => (survivor.key, Int(survivor.count))).sorted()
+    == [(17, 1), (4000, -2)]
+}
+
+test "many differences give examples" {
+  recovery = with_keys(seeded(1), 3000).differences(with_keys(seeded(1), 2000))
+  :partial(examples) = recovery else panic("a thousand keys differ")
+  expect examples.size > 0
+  expect examples.all(example => 2000 <= example.key < 3000 and example.count == 1)
+}
+
+expect seeded(1).differences(seeded(2)) fails :different_seeds
+expect seeded(1, 3).differences(seeded(1, 4)) fails :different_capacities
+
+// The plain version keeps every key's net count.
+fn net_counts(updates: [Update]) -> Map<Int, i128> {
+  var counts = Map<Int, i128>()
+  for update in updates { counts.get_or_insert(update.key, 0) += update.count }
+  counts.retain((_, count) => count != 0)
+  counts
+}
+
+fn are_distinct_and_true(found: [Survivor], counts: Map<Int, i128>) -> Bool {
+  Set.of(found.map(survivor => survivor.key)).size == found.size
+    and found.all(survivor => counts.get(survivor.key) == survivor.count)
+}
+
+// These land on a few keys, so that they often cancel.
+type SmallNumber = Int where -4 <= it <= 4
+data SmallUpdate { key: SmallNumber, count: SmallNumber }
+
+test "answers agree with a Map" (seed: Int, large: List<Update>, small: List<SmallUpdate>) {
+  updates = large + small.map(update => Update { key: update.key, count: update.count })
+  counts = net_counts(updates)
+  sketch = sketch_of(updates, seed, each(1, 4))
+  expect sketch.is_empty() == counts.is_empty()
+
+  match sketch.recover() {
+    :complete(found) => expect are_distinct_and_true(found, counts) and found.size == counts.size
+    :partial(found) => {
+      expect are_distinct_and_true(found, counts)
+      expect counts.size > max(found.size, sketch.capacity)
+    }
+  }
+
+  sample = sketch.sample(2) catch _ {
+    expect counts.size > sketch.capacity
+    return
+  }
+
+  expect are_distinct_and_true(sample, counts) and sample.size == min(2, counts.size)
+  expect sketch.draw() == sample.first()
+}
+
+test "keys that all share a level are recovered up to the capacity, and then refused" {
+  var sketch = seeded(1)
+  keys = List.filled_by(200, key => key).filter(key => level_of(sketch.seed, key) == 0)
+  for key in keys[..sketch.capacity] { sketch.add(key) }
+  expect sketch.recover() is :complete(found) and found.size == sketch.capacity
+
+  sketch.add(keys[sketch.capacity])
+  expect sketch.recover() == :partial([])
+  expect sketch.draw() fails Crowded {}
+}
