@@ -11,11 +11,11 @@ pub data Survivor { key: Int, count: i128 }
 // How many survivors a level can give back.
 pub type Capacity = Size where it >= 1
 
-pub type Level {
+pub data Level {
   // The sums of count * key^n, two for each survivor that can be recovered.
-  pub readonly sums: List<Element>,
+  sums: List<Element>,
   // The sum of count * the key's fingerprint.
-  pub readonly fingerprint: Element,
+  fingerprint: Element,
 }
 
 pub fn Level.new(capacity: Capacity) -> Level {

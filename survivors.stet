@@ -6,7 +6,8 @@
 
 pub module
 
-import ./algebra/field { Element }
+import bytes { Bytes }
+import ./algebra/field
 import ./hashes { Seed }
 import ./level as levels { Level }
 
@@ -43,6 +44,13 @@ pub Mismatch is Shown {
       :different_capacities => "the sketches have different capacities"
     }
   }
+}
+
+// Some bytes weren't written by `to_bytes`.
+pub data Malformed {}
+
+pub Malformed is Shown {
+  fn text(self) -> Text { "the bytes aren't a sketch" }
 }
 
 // Returns an empty sketch. The seed is 16 random bytes, and the updates mustn't depend on it.
@@ -128,3 +136,23 @@ pub fn Sketch.differences(self, other: Sketch) -> Recovery fails Mismatch {
 
 // The lower a key's rank, the sparser its level.
 fn level_of(seed: Seed, key: Int) -> Int { (hashes.rank(seed, key) | 1).leading_zeros() }
+
+// What's written for a sketch. It leaves out the empty levels at the sparse end, but always has
+// level 0, whose size gives the capacity. So a few bytes can't ask a reader for a huge sketch.
+data Saved is Bytes { seed: Seed, levels: List<Level> }
+
+// Returns the sketch in a form that can be saved or sent. It includes the seed.
+pub fn Sketch.to_bytes(self) -> List<u8> {
+  last_used = @levels.find_last_where(level => not level.is_empty()) else 0
+  bytes.encode(Saved { seed: @seed, levels: @levels[..last_used + 1] })
+}
+
+pub fn Sketch.from_bytes(encoded: [u8]) -> Sketch fails Malformed {
+  var saved = bytes.try_decode<Saved>(encoded) else fail Malformed {}
+  if not (1 <= saved.levels.size <= level_count) { fail Malformed {} }
+  capacity = Capacity.of(saved.levels[0].sums.size / 2) else fail Malformed {}
+  if saved.levels.any(level => level.sums.size != 2 * capacity) { fail Malformed {} }
+
+  saved.levels.grow_to(level_count, Level.new(capacity))
+  Sketch { seed: saved.seed, capacity, levels: saved.levels }
+}

@@ -1,3 +1,4 @@
+import codec
 import random
 
 fn seeded(number: Int, capacity: Capacity = default_capacity) -> Sketch {
@@ -181,4 +182,39 @@ test "keys that all share a level are recovered up to the capacity, and then ref
   sketch.add(keys[sketch.capacity])
   expect sketch.recover() == :partial([])
   expect sketch.draw() fails Crowded {}
+}
+
+test "a sketch reads back from its bytes" (seed: Int, updates: List<Update>) {
+  sketch = sketch_of(updates, seed)
+  expect Sketch.from_bytes(sketch.to_bytes()) == sketch
+}
+
+test "damaged bytes never give a wrong answer" {
+  updates = List.filled_by(2, key => Update { key, count: -5 })
+  var encoded = sketch_of(updates, 1, 2).to_bytes()
+  at = each(0..encoded.size)
+  expect Sketch.from_bytes(encoded[..at]) fails Malformed {}
+
+  encoded[at] ^= each(1, 0x80)
+  damaged = Sketch.from_bytes(encoded) catch _ { return }
+  expect damaged.recover() is :partial(found) and are_distinct_and_true(found, net_counts(updates))
+}
+
+test "saved levels of the wrong number or size are refused" {
+  sizes: List<Size> = each([], [0], [1], [3], [2, 4], [4, 2], List.filled(level_count + 1, 2))
+  misshapen = sizes.map(size => Level { sums: List.filled(size, 0), fingerprint: 0 })
+  encoded = bytes.encode(Saved { seed: [0; seed_size], levels: misshapen })
+  expect Sketch.from_bytes(encoded) fails Malformed {}
+}
+
+// Sketches from different releases have to merge, so this pins the hashes as well as the layout.
+test "a sketch's bytes don't change" {
+  var sketch = Sketch.new("0123456789abcdef", 1)
+  sketch.add(5, 3)
+  sketch.remove(-2)
+  expected = "82ad17e9eca202e79bf7fe62621fffffffffffffff7f1ffeffffffffffffff62"
+    + "1fffffffffffffff7f01621fffffffffffffff7f1fc1410cf7101d248762030f"
+    + "62011f62a439f1c1acb20c5030313233343536373839616263646566"
+
+  expect codec.hex(sketch.to_bytes()) == expected
 }
