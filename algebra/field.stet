@@ -3,15 +3,17 @@
 // Sums in this field never overflow, so they don't depend on the order of their terms. It's wide
 // enough that every 64-bit key is a different element.
 
+import hint
+
 pub const prime: i128 = 0x7fff_ffff_ffff_ffff_ffff_ffff_ffff_ffff
+const low_63_bits: u64 = 0x7fff_ffff_ffff_ffff
 
 pub type Element = i128 where 0 <= it < prime
 
 pub fn from_signed(number: i128) -> Element {
   require -prime <= number < prime
 
-  // In a sum the sign is as good as random, so this uses a mask and not a branch.
-  number + ((number >> 127) & prime)
+  if number < 0 { number + prime } else { number }
 }
 
 // Returns the integer nearest to 0 that an element stands for.
@@ -19,7 +21,7 @@ pub fn to_signed(a: Element) -> i128 {
   if a > prime / 2 { a - prime } else { a }
 }
 
-pub fn add(a: Element, b: Element) -> Element { from_signed(a - prime + b) }
+pub fn add(a: Element, b: Element) -> Element { reduce_unsigned(a +% b) }
 
 pub fn subtract(a: Element, b: Element) -> Element { from_signed(a - b) }
 
@@ -27,8 +29,9 @@ pub fn negate(a: Element) -> Element { subtract(0, a) }
 
 // Multiplies by a 64-bit number, which takes less than half the work of `multiply`.
 pub fn scale(a: Element, factor: u64) -> Element {
-  low = u64.wrap(a)
-  reduce((a >> 64) * factor + low.mul_high(factor), low *% factor)
+  // The mask changes nothing, but shows the compiler that the product needs no guard.
+  (high, low) = (u64.wrap(a >> 64) & low_63_bits, u64.wrap(a))
+  reduce(i128(high) * factor + low.mul_high(factor), low *% factor)
 }
 
 pub fn multiply(a: Element, b: Element) -> Element {
@@ -52,6 +55,18 @@ pub fn inverse(a: Element) -> Element {
 fn reduce(high: i128, low: u64) -> Element {
   require high >= 0
 
-  rest = ((high & 0x7fff_ffff_ffff_ffff) << 64) + low
-  from_signed(rest - prime + (high >> 63))
+  rest = ((high & low_63_bits) << 64) + low
+  reduce_unsigned(rest +% (high >> 63))
+}
+
+// Reduces a sum that may have carried into the sign bit, which then stands for 2^127.
+fn reduce_unsigned(sum: i128) -> Element {
+  (high, low) = (u64.wrap(sum >> 64), u64.wrap(sum))
+  upper = i128(high & low_63_bits) << 64
+
+  // Nearly always, adding that bit to the low word can't carry or reach the prime.
+  if low < 0xffff_ffff_ffff_fffe { return upper + i128(low + (high >> 63)) }
+
+  hint.cold_path()
+  from_signed(upper - prime + low + i128(high >> 63))
 }
