@@ -7,8 +7,14 @@ import ./polynomial
 pub data Term { point: u64, weight: Element }
 
 pub fn add(edit sums: [Element], term: Term) {
+  claim every n in 0..sums.size {
+    sums[n] == field.residue((old sums)[n] + term.weight * power(term.point, n))
+  }
+
   var addend = term.weight
-  for edit sum in sums {
+  for at, edit sum in sums {
+    invariant addend == field.residue(term.weight * power(term.point, at))
+
     sum = field.add(sum, addend)
     addend = field.scale(addend, term.point)
   }
@@ -70,4 +76,8 @@ fn weight_at(point: Element, locator: [Element], sums: [Element]) -> Element {
   }
 
   field.multiply(total, field.inverse(polynomial.evaluate(others, point)))
+}
+
+pub spec fn power(base: Int, exponent: Int) -> Int {
+  if exponent <= 0 { 1 } else { power(base, exponent - 1) * base }
 }
