@@ -25,12 +25,21 @@ pub fn Level.new(capacity: Capacity) -> Level {
 pub fn Level.is_empty(self) -> Bool { @fingerprint == 0 and @sums.all(sum => sum == 0) }
 
 pub fn Level.add(edit self, seed: Seed, key: Int, count: Element) {
+  claim @sums.size == old @sums.size
+  claim every slot in fingerprint_slot..@sums.size {
+    @total(slot) == field.residue((old self).total(slot) + count * coefficient(seed, key, slot))
+  }
+
   power_sums.add(edit @sums, Term { point: u64.wrap(key), weight: count })
   @fingerprint = field.add(@fingerprint, field.scale(count, hashes.fingerprint(seed, key)))
 }
 
 pub fn Level.merge(edit self, other: Level) {
   require other.sums.size == @sums.size
+  claim @sums.size == old @sums.size
+  claim every slot in fingerprint_slot..@sums.size {
+    @total(slot) == field.residue((old self).total(slot) + other.total(slot))
+  }
 
   for at, sum in other.sums { @sums[at] = field.add(@sums[at], sum) }
   @fingerprint = field.add(@fingerprint, other.fingerprint)
@@ -38,6 +47,10 @@ pub fn Level.merge(edit self, other: Level) {
 
 pub fn Level.subtract(edit self, other: Level) {
   require other.sums.size == @sums.size
+  claim @sums.size == old @sums.size
+  claim every slot in fingerprint_slot..@sums.size {
+    @total(slot) == field.residue((old self).total(slot) - other.total(slot))
+  }
 
   for at, sum in other.sums { @sums[at] = field.subtract(@sums[at], sum) }
   @fingerprint = field.subtract(@fingerprint, other.fingerprint)
@@ -45,6 +58,8 @@ pub fn Level.subtract(edit self, other: Level) {
 
 // Returns all of the level's survivors in order of rank, or none if there are too many.
 pub fn Level.recover(self, seed: Seed) -> List<Survivor>? {
+  claim if result is some(survivors) { @vouches_for(survivors, seed) }
+
   terms = try power_sums.solve(@sums)
   var candidates = terms.map(term => {
     Survivor { key: Int.wrap(term.point), count: field.to_signed(term.weight) }
@@ -57,11 +72,40 @@ pub fn Level.recover(self, seed: Seed) -> List<Survivor>? {
 // If a list is wrong about some key's count, then whatever the other keys' fingerprints are, at
 // most one of that key's 2^64 possible fingerprints makes the total come out right.
 fn fingerprint_of(survivors: [Survivor], seed: Seed) -> Element {
+  claim result == field.residue(exact_fingerprint(survivors, seed))
+
   var total: Element = 0
-  for survivor in survivors {
+  for at, survivor in survivors {
+    invariant total == field.residue(exact_fingerprint(survivors[..at], seed))
+
     count = field.from_signed(survivor.count)
     total = field.add(total, field.scale(count, hashes.fingerprint(seed, survivor.key)))
   }
 
   total
+}
+
+// Claims number a level's totals by slots: first the fingerprint, and then the sums from 0 up.
+pub const fingerprint_slot = -1
+
+pub spec fn Level.total(self, slot: Int) -> Int {
+  if 0 <= slot < @sums.size { @sums[slot] } else { @fingerprint }
+}
+
+// What adding a key once adds to a slot.
+pub spec fn coefficient(seed: Seed, key: Int, slot: Int) -> Int {
+  if slot == fingerprint_slot {
+    hashes.fingerprint(seed, key)
+  } else {
+    power_sums.power(u64.wrap(key), slot)
+  }
+}
+
+// Whether these keys and counts account for the level's whole fingerprint.
+pub spec fn Level.vouches_for(self, survivors: [Survivor], seed: Seed) -> Bool {
+  field.residue(exact_fingerprint(survivors, seed)) == @fingerprint
+}
+
+spec fn exact_fingerprint(survivors: [Survivor], seed: Seed) -> Int {
+  survivors.sum(survivor => survivor.count * hashes.fingerprint(seed, survivor.key))
 }
