@@ -24,14 +24,22 @@ pub fn Level.new(capacity: Capacity) -> Level {
 
 pub fn Level.is_empty(self) -> Bool { @fingerprint == 0 and @sums.all(sum => sum == 0) }
 
-pub fn Level.add(edit self, seed: Seed, key: Int, count: Element) {
+pub fn Level.add(edit self, seed: Seed, key: Int, count: i128) {
+  require -field.prime <= count < field.prime
   claim @sums.size == old @sums.size
   claim every slot in fingerprint_slot..@sums.size {
     @total(slot) == field.residue((old self).total(slot) + count * coefficient(seed, key, slot))
+  } by {
+    field.factor_may_be_reduced((old self).total(slot), count, coefficient(seed, key, slot))
   }
 
-  power_sums.add(edit @sums, Term { point: u64.wrap(key), weight: count })
-  @fingerprint = field.add(@fingerprint, field.scale(count, hashes.fingerprint(seed, key)))
+  weight = field.from_signed(count)
+  power_sums.add(edit @sums, Term { point: u64.wrap(key), weight })
+  @fingerprint = field.add(@fingerprint, field.scale(weight, hashes.fingerprint(seed, key)))
+
+  prove every slot in fingerprint_slot..@sums.size {
+    @total(slot) == field.residue((old self).total(slot) + weight * coefficient(seed, key, slot))
+  }
 }
 
 pub fn Level.merge(edit self, other: Level) {

@@ -2,9 +2,7 @@ const seed: Seed = [7; 16]
 
 fn level_of(survivors: [Survivor], capacity: Capacity) -> Level {
   var level = Level.new(capacity)
-  for survivor in survivors {
-    level.add(seed, survivor.key, field.from_signed(survivor.count))
-  }
+  for survivor in survivors { level.add(seed, survivor.key, survivor.count) }
 
   level
 }
@@ -23,7 +21,7 @@ test "a full level gives back extreme keys and counts" {
 test "a crowded level gives nothing back until enough has been removed" {
   var level = level_of(List.filled_by(20, key => Survivor { key, count: 1 }), 3)
   for key in reverse 0..20 {
-    level.add(seed, key, field.from_signed(-1))
+    level.add(seed, key, -1)
     expect level.recover(seed)?.size == if key <= 3 { some(key) } else { none }
   }
 

@@ -9,7 +9,7 @@ pub module
 import bytes { Bytes }
 import ./algebra/field
 import ./hashes { Seed }
-import ./level as levels { Level }
+import ./level as levels { Level, fingerprint_slot }
 
 pub type Survivor = levels.Survivor
 pub type Capacity = levels.Capacity
@@ -17,9 +17,11 @@ pub type Capacity = levels.Capacity
 pub const seed_size = 16
 pub const default_capacity = 16
 
-const level_count = 64
+internal const level_count = 64
 
 pub type Sketch { seed: Seed, pub readonly capacity: Capacity, levels: List<Level> }
+  claim @levels.size == level_count
+  claim every level in @levels { level.sums.size == 2 * @capacity }
 
 // Sketches with the same seed, capacity and net counts are equal, whatever their histories.
 pub Sketch is Equal
@@ -57,6 +59,10 @@ pub Malformed is Shown {
 // Memory and the time that an update takes both grow in proportion to the capacity.
 pub fn Sketch.new(seed: [u8], capacity: Capacity = default_capacity) -> Sketch {
   require seed.size == seed_size
+  claim result.seed[..] == seed and result.capacity == capacity
+  claim every at in 0..level_count {
+    every slot in fingerprint_slot..2 * capacity { result.total(at, slot) == 0 }
+  }
 
   var owned_seed: Seed = [0; seed_size]
   owned_seed.copy_from(seed)
@@ -65,16 +71,38 @@ pub fn Sketch.new(seed: [u8], capacity: Capacity = default_capacity) -> Sketch {
 
 // Adds to a key's net count. The count may be negative.
 pub fn Sketch.add(edit self, key: Int, count: Int = 1) {
-  @levels[level_of(@seed, key)].add(@seed, key, field.from_signed(count))
+  claim @matches(old self)
+  claim every at in 0..level_count {
+    every slot in fingerprint_slot..2 * @capacity {
+      @total(at, slot) == field.residue((old self).total(at, slot) + count * @share(key, at, slot))
+    }
+  }
+
+  @levels[level_of(@seed, key)].add(@seed, key, count)
 }
 
 // Subtracts from a key's net count, which may go below 0.
 pub fn Sketch.remove(edit self, key: Int, count: Int = 1) {
-  @levels[level_of(@seed, key)].add(@seed, key, field.from_signed(-i128(count)))
+  claim @matches(old self)
+  claim every at in 0..level_count {
+    every slot in fingerprint_slot..2 * @capacity {
+      @total(at, slot) == field.residue((old self).total(at, slot) - count * @share(key, at, slot))
+    }
+  }
+
+  @levels[level_of(@seed, key)].add(@seed, key, -i128(count))
 }
 
 // Adds all of the other sketch's updates to this one.
 pub fn Sketch.merge(edit self, other: Sketch) fails Mismatch {
+  claim fails == (@seed != other.seed or @capacity != other.capacity)
+  claim if fails { identical(self, old self) } else { @matches(old self) }
+  claim fails or every at in 0..level_count {
+    every slot in fingerprint_slot..2 * @capacity {
+      @total(at, slot) == field.residue((old self).total(at, slot) + other.total(at, slot))
+    }
+  }
+
   @check_matches(other)
   for at, level in other.levels { @levels[at].merge(level) }
 }
@@ -82,6 +110,14 @@ pub fn Sketch.merge(edit self, other: Sketch) fails Mismatch {
 // Removes all of the other sketch's updates, so the keys that survive are those whose counts
 // differed.
 pub fn Sketch.subtract(edit self, other: Sketch) fails Mismatch {
+  claim fails == (@seed != other.seed or @capacity != other.capacity)
+  claim if fails { identical(self, old self) } else { @matches(old self) }
+  claim fails or every at in 0..level_count {
+    every slot in fingerprint_slot..2 * @capacity {
+      @total(at, slot) == field.residue((old self).total(at, slot) - other.total(at, slot))
+    }
+  }
+
   @check_matches(other)
   for at, level in other.levels { @levels[at].subtract(level) }
 }
@@ -155,4 +191,30 @@ pub fn Sketch.from_bytes(encoded: [u8]) -> Sketch fails Malformed {
 
   saved.levels.grow_to(level_count, Level.new(capacity))
   Sketch { seed: saved.seed, capacity, levels: saved.levels }
+}
+
+// The claims are written in terms of these definitions.
+
+internal spec fn Sketch.matches(self, other: Sketch) -> Bool {
+  @seed == other.seed and @capacity == other.capacity
+}
+
+internal spec fn Sketch.total(self, at: Int, slot: Int) -> Int {
+  require 0 <= at < level_count
+
+  @levels[at].total(slot)
+}
+
+// What adding a key once adds to a slot of a level.
+internal spec fn Sketch.share(self, key: Int, at: Int, slot: Int) -> Int {
+  if level_of(@seed, key) == at { levels.coefficient(@seed, key, slot) } else { 0 }
+}
+
+internal proof fn totals_decide_equality(a: Sketch, b: Sketch) {
+  require a.matches(b)
+  require every at in 0..level_count {
+    every slot in fingerprint_slot..2 * a.capacity { a.total(at, slot) == b.total(at, slot) }
+  }
+
+  claim a == b
 }

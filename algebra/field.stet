@@ -89,3 +89,7 @@ fn reduce_unsigned(sum: i128) -> Element {
   hint.cold_path()
   from_signed(upper - prime + low + i128(high >> 63))
 }
+
+pub proof fn factor_may_be_reduced(start: Int, a: Int, b: Int) {
+  claim residue(start + residue(a) * b) == residue(start + a * b)
+}

@@ -1,0 +1,80 @@
+// Laws about several calls. Each is a function that makes those calls, and is only here for its
+// proof.
+
+import ./algebra/field
+import ./hashes { Seed }
+import ./level { fingerprint_slot }
+import ./survivors { Capacity, Sketch, level_count }
+
+pub data Update { key: Int, count: Int }
+
+pub fn removing_undoes_adding(edit sketch: Sketch, update: Update) {
+  claim sketch == old sketch
+
+  sketch.add(update.key, update.count)
+  sketch.remove(update.key, update.count)
+  proof survivors.totals_decide_equality(sketch, old sketch)
+}
+
+pub fn order_never_matters(start: Sketch, updates: [Update], shuffled: [Update]) -> Bool {
+  proved require is_permutation(updates, shuffled)
+  claim result
+
+  a = after_updates(start, updates)
+  b = after_updates(start, shuffled)
+  proof survivors.totals_decide_equality(a, b)
+  a == b
+}
+
+pub fn merging_joins_streams(seed: Seed, capacity: Capacity, updates: [Update], cut: Size) -> Bool {
+  require cut <= updates.size
+  claim succeeds and result
+
+  empty = Sketch.new(seed, capacity)
+  whole = after_updates(empty, updates)
+  var merged = after_updates(empty, updates[..cut])
+  merged.merge(after_updates(empty, updates[cut..]))
+  prove every at in 0..level_count {
+    every slot in fingerprint_slot..2 * capacity {
+      effect(empty, updates, at, slot)
+        == effect(empty, updates[..cut], at, slot) + effect(empty, updates[cut..], at, slot)
+    }
+  }
+
+  proof survivors.totals_decide_equality(merged, whole)
+  merged == whole
+}
+
+pub fn subtracting_undoes_merging(edit sketch: Sketch, other: Sketch) {
+  claim sketch == old sketch
+
+  sketch.merge(other)
+  sketch.subtract(other)
+  proof survivors.totals_decide_equality(sketch, old sketch)
+}
+
+fn after_updates(start: Sketch, updates: [Update]) -> Sketch {
+  claim has_absorbed(result, start, updates)
+
+  var sketch = start
+  for done, update in updates {
+    invariant has_absorbed(sketch, start, updates[..done])
+
+    sketch.add(update.key, update.count)
+  }
+
+  sketch
+}
+
+spec fn has_absorbed(sketch: Sketch, start: Sketch, updates: [Update]) -> Bool {
+  sketch.matches(start) and every at in 0..level_count {
+    every slot in fingerprint_slot..2 * start.capacity {
+      sketch.total(at, slot)
+        == field.residue(start.total(at, slot) + effect(start, updates, at, slot))
+    }
+  }
+}
+
+spec fn effect(start: Sketch, updates: [Update], at: Int, slot: Int) -> Int {
+  updates.sum(update => update.count * start.share(update.key, at, slot))
+}
