@@ -29,6 +29,13 @@ pub Sketch is Equal
 // The survivors that could be recovered, in random order. If they're partial, more keys survive.
 pub type Recovery = complete(List<Survivor>) | partial(List<Survivor>)
 
+// Returns the survivors that were found, for a caller that only wants examples.
+pub fn Recovery.survivors(self) -> [Survivor] {
+  match self {
+    :complete(found) | :partial(found) => found
+  }
+}
+
 // A query needed a level that has more survivors than the sketch's capacity.
 pub data Crowded {}
 
@@ -134,11 +141,19 @@ pub fn Sketch.is_empty(self) -> Bool { @levels.all(level => level.is_empty()) }
 // counts. The seed makes the choice, so asking again gives the same one.
 //
 // The chance that it fails is at most 1 in 2^(capacity + 1) - 1.
-pub fn Sketch.draw(self) -> Survivor? fails Crowded { @sample(1).first() }
+pub fn Sketch.draw(self) -> Survivor? fails Crowded {
+  claim if succeeds and result is some(survivor) { @is_checked(survivor) }
+
+  @sample(1).first()
+}
 
 // Returns that many different survivors, chosen and ordered at random, or all of them if there are
 // fewer. It's likely to fail unless the size is well below the capacity.
 pub fn Sketch.sample(self, size: Size) -> List<Survivor> fails Crowded {
+  claim if succeeds {
+    result.size <= size and every survivor in result { @is_checked(survivor) }
+  }
+
   var found = List<Survivor>()
   for level in reverse @levels {
     if found.size >= size { break }
@@ -151,6 +166,9 @@ pub fn Sketch.sample(self, size: Size) -> List<Survivor> fails Crowded {
 
 // Returns as many survivors as it can. That's all of them if there are no more than the capacity.
 pub fn Sketch.recover(self) -> Recovery {
+  claim every survivor in result.survivors() { @is_checked(survivor) }
+  claim (result is :complete(_)) == every level in @levels { level.recover(@seed) is not none }
+
   var found = List<Survivor>(), is_complete = true
   for level in reverse @levels {
     match level.recover(@seed) {
@@ -208,6 +226,13 @@ internal spec fn Sketch.total(self, at: Int, slot: Int) -> Int {
 // What adding a key once adds to a slot of a level.
 internal spec fn Sketch.share(self, key: Int, at: Int, slot: Int) -> Int {
   if level_of(@seed, key) == at { levels.coefficient(@seed, key, slot) } else { 0 }
+}
+
+// Whether a survivor is in a list that a level gave back, and that its fingerprint vouches for.
+spec fn Sketch.is_checked(self, survivor: Survivor) -> Bool {
+  any level in @levels {
+    level.recover(@seed) is some(list) and list.has(survivor) and level.vouches_for(list, @seed)
+  }
 }
 
 internal proof fn totals_decide_equality(a: Sketch, b: Sketch) {

@@ -218,3 +218,12 @@ test "a sketch's bytes don't change" {
 
   expect codec.hex(sketch.to_bytes()) == expected
 }
+
+// The ranks are a random order, so this is what makes a whole sample uniform.
+test "a sample is the survivors with the lowest ranks" {
+  var sketch = with_keys(seeded(each(0..3)), 2000)
+  for key in 300..2000 { sketch.remove(key) }
+  by_rank = List.filled_by(300, key => key).sorted_by(key => hashes.rank(sketch.seed, key))
+  expect sketch.sample(4).map(survivor => survivor.key) == by_rank[..4]
+  expect sketch.recover().survivors()[..4] == sketch.sample(4)
+}
