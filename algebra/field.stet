@@ -3,8 +3,6 @@
 // Sums in this field never overflow, so they don't depend on the order of their terms. It's wide
 // enough that every 64-bit key is a different element.
 
-import hint
-
 pub const prime: i128 = 0x7fff_ffff_ffff_ffff_ffff_ffff_ffff_ffff
 const low_63_bits: u64 = 0x7fff_ffff_ffff_ffff
 
@@ -86,7 +84,6 @@ fn reduce_unsigned(sum: i128) -> Element {
   // Nearly always, adding that bit to the low word can't carry or reach the prime.
   if low < 0xffff_ffff_ffff_fffe { return upper + i128(low + (high >> 63)) }
 
-  hint.cold_path()
   from_signed(upper - prime + low + i128(high >> 63))
 }
 
