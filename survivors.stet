@@ -183,6 +183,8 @@ pub fn Sketch.recover(self) -> Recovery {
 // Returns keys whose net counts differ, each with this sketch's count minus the other's. That's all
 // of them if there are no more than the capacity, however many keys the two streams share.
 pub fn Sketch.differences(self, other: Sketch) -> Recovery fails Mismatch {
+  claim fails == (@seed != other.seed or @capacity != other.capacity)
+
   var difference = copy self
   difference.subtract(other)
   difference.recover()
