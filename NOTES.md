@@ -11,3 +11,9 @@
 4. Every survivor is as likely to be drawn as any other, whatever its count, and however much has canceled out.
 5. If only a few keys survive, I get them all. If the sketch can't answer, it says so, and doesn't pass off a part as the whole.
 6. Sketches built from different randomness refuse to merge, and a refusal changes nothing.
+
+## Other rules
+- A seed that isn't 16 bytes, or a capacity below 1, is the caller's mistake, and panics.
+- If both the seeds and the capacities differ, the refusal names the seeds.
+- Saved bytes have no checksum. Damage that leaves their layout valid is noticed by a query, which treats the damaged level as crowded.
+- The hashes and the saved layout stay the same between releases, so that old sketches still merge with new ones.

@@ -1,3 +1,84 @@
 # survivors
 
-A small mergeable sketch that draws a random surviving key from a stream of additions and removals.
+A small mergeable sketch that draws a random surviving key from a stream of additions and removals, even after nearly everything has canceled out. It also shows where two streams differ. By default it takes about 35 KB, however long the stream is.
+
+Add it to your project with `stet add PATH/TO/THIS/FOLDER sketches/survivors`, and then:
+
+```stet
+import sketches/survivors { Sketch }
+
+fn main() {
+  seed = Random.bytes(16)  // Sketches that will be merged or compared share a seed.
+  var ours = Sketch.new(seed)
+  for key in 0..1_000_000 { ours.add(key) }
+  for key in 3..1_000_000 { ours.remove(key) }
+
+  if ours.draw() is some(survivor) {
+    Console.print("{survivor.key} survives, with count {survivor.count}")  // It's 0, 1 or 2.
+  }
+
+  var theirs = Sketch.new(seed)
+  theirs.add(0)
+  theirs.add(1)
+  theirs.add(2, 5)
+  for difference in ours.differences(theirs).survivors() {
+    Console.print("{difference.key} differs by {difference.count}")  // 2 differs by -4
+  }
+}
+```
+
+A key is any Int. It *survives* while its net count isn't 0, even if that count is negative. A `Survivor` has the `key` and its net `count`, which is an i128, and is exact while its magnitude is below 2^126.
+
+demo/main.stet finds the five mishandled sessions in a million, across three servers. Build it with `stet build demo/main.stet -o tmp/demo`, and run `tmp/demo`.
+
+| Call | What it does |
+|-|-|
+| `Sketch.new(seed, capacity = 16)` | Makes an empty sketch from 16 random bytes. |
+| `add(key, count = 1)`, `remove(key, count = 1)` | Changes a key's net count. The count is any Int. |
+| `draw()` | Returns a random survivor, or none if there are none. Rarely, it fails with `Crowded`. |
+| `sample(size)` | Returns that many different random survivors, or all if there are fewer. It may fail with `Crowded`. |
+| `recover()` | Returns `:complete(all)` or `:partial(examples)`. Call `survivors()` on either for the list. |
+| `differences(other)` | The same, for the keys whose counts differ, each with this count minus the other's. |
+| `merge(other)`, `subtract(other)` | Adds or removes all of another sketch's updates. |
+| `is_empty()` | Says whether everything has canceled out. |
+| `to_bytes()`, `Sketch.from_bytes(bytes)` | Writes and reads a sketch, with its seed. Reading may fail with `Malformed`. |
+
+`merge`, `subtract` and `differences` fail with a `Mismatch` unless both sketches have the same seed and capacity.
+
+Every survivor is equally likely to be drawn, whatever its count. The seed makes the choice, so **drawing again gives the same key**. For several keys use `sample`, and for independent draws keep sketches with different seeds.
+
+## How it works
+A seeded hash sends half of the keys to level 0, a quarter to level 1, and so on through 64 levels. Each level keeps the sums of `count * key^n` for `2 * capacity` values of n, and a fingerprint, which is the sum of `count * hash(key)` under a second hash. All are kept modulo the prime 2^127 - 1.
+
+Those sums determine a level's survivors whenever it has no more than `capacity` of them. A query starts at the sparsest level, solves for the keys and counts, and accepts them only if they add up to the fingerprint.
+
+## The chances
+**A query gives a wrong answer with a chance of at most 2^-58,** or about 3.5 in 10^18. That covers a wrong key, a wrong count, and wrongly saying that there are no more. A wrong list matches a level's fingerprint at most once in 2^64, and there are 64 levels.
+
+**A query may also be unable to answer, and then it says so.** That never happens while at most `capacity` keys survive. With more, `sample(size)` fails with a chance of at most
+
+    (C(capacity + 1, 0) + … + C(capacity + 1, size - 1)) / (2^(capacity + 1) - 1)
+
+where C is the binomial coefficient. Each level passes on about half of the keys that reach it, and a sample only fails if one of those halvings goes from more than `capacity` keys to fewer than `size`. A partial recovery is empty no more often than a draw fails. Asking again doesn't help, so choose the capacity for the samples that you need:
+
+| Capacity | Memory | An update takes | `draw()` fails at most | `sample(3)` | `sample(10)` |
+|-|-|-|-|-|-|
+| 8 | 19 KB | 0.1 µs | 1 in 511 | 1 in 11 | usually |
+| 16 | 35 KB | 0.2 µs | 1 in 131,071 | 1 in 851 | often |
+| 32 | 68 KB | 0.3 µs | 1 in 8 billion | 1 in 15 million | 1 in 147 |
+
+These chances are over the seed. They assume that SipHash-1-3 behaves like a random function, that far fewer than 2^63 keys survive, and that the updates depend on neither the seed nor the sketch's earlier answers. So don't drain a large sketch by removing each key that it draws, and don't show its bytes to anyone who may choose keys against it.
+
+With the default capacity and five million survivors, a draw takes about 0.1 ms, `recover()` about 15 ms, and `to_bytes()` gives about 13 KB. Recovery time grows with the square of the capacity, to about 9 s at 512. bench/main.stet measures these.
+
+## What's proved
+- Adding a key and then removing it restores any sketch exactly, and so does merging a sketch and then subtracting it.
+- The same updates in any order give equal sketches. So does cutting a stream in two and merging the sketches of its parts.
+- `merge`, `subtract` and `differences` refuse exactly when the seeds or capacities differ, and a refusal changes nothing.
+- An update changes each sum and fingerprint by exactly the key's share, modulo the prime.
+
+The proofs cover calls that return. The laws about several calls are in proved.stet.
+
+**Checked on every call:** the keys that a query returns match their level's fingerprint. It's proved that `draw`, `sample` and `recover` return no key that hasn't passed this check.
+
+**Only tested:** that solving the sums finds the survivors, and so that queries agree with a Map of the counts; that draws are uniform and fail no more often than stated; and that bytes read back, and damaged ones give no wrong answer. The chances above are worked out by hand, and 2^-58 is too small to test.

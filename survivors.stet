@@ -3,6 +3,9 @@
 //
 // A seeded hash sends half of the keys to level 0, a quarter to level 1, and so on. However many
 // keys survive, the sparsest level that has any almost always has few enough to recover.
+//
+// Each level's answer is checked against a fingerprint. The chance that a query gives a wrong
+// answer is at most 2^-58, if the seed is random and the updates don't depend on it.
 
 pub module
 
@@ -203,6 +206,7 @@ pub fn Sketch.to_bytes(self) -> List<u8> {
   bytes.encode(Saved { seed: @seed, levels: @levels[..last_used + 1] })
 }
 
+// Reads what `to_bytes` wrote. This checks the layout, and a query checks the sums that it reads.
 pub fn Sketch.from_bytes(encoded: [u8]) -> Sketch fails Malformed {
   var saved = bytes.try_decode<Saved>(encoded) else fail Malformed {}
   if not (1 <= saved.levels.size <= level_count) { fail Malformed {} }
