@@ -30,3 +30,12 @@ test "sums that no short list of terms has are refused" {
   expect solve([0, 1, 2, 3]) is none  // The root 1 is repeated.
   expect solve([1, 1 << 64]) is none  // The point doesn't fit in 64 bits.
 }
+
+// A sketch that's read from outside may hold any sums at all.
+test "whatever is solved has the sums that were given" {
+  signed = [each(-1..=2), each(-1..=2), each(0, 1, 2, 4), each(0, 1, 2, 8)]
+  sums = signed.map(sum => field.from_signed(sum))
+  if solve(sums) is some(terms) {
+    expect sums_of(terms, 4) == sums and terms.all(term => term.weight != 0)
+  }
+}
