@@ -9,6 +9,8 @@ fn describe(session: Survivor) -> Text {
 }
 
 fn audit(seed: [u8], session_count: Size) {
+  require seed.size == survivors.seed_size
+
   var east = Sketch.new(seed), west = Sketch.new(seed), closed = Sketch.new(seed)
   for session in 0..session_count {
     if session % 2 == 0 { east.add(session) } else { west.add(session) }
