@@ -106,6 +106,7 @@ pub fn Sketch.remove(edit self, key: Int, count: Int = 1) {
 // Adds all of the other sketch's updates to this one.
 pub fn Sketch.merge(edit self, other: Sketch) fails Mismatch {
   claim fails == (@seed != other.seed or @capacity != other.capacity)
+  claim (fails :different_seeds) == (@seed != other.seed)
   claim if fails { identical(self, old self) } else { @matches(old self) }
   claim fails or every at in 0..level_count {
     every slot in fingerprint_slot..2 * @capacity {
@@ -121,6 +122,7 @@ pub fn Sketch.merge(edit self, other: Sketch) fails Mismatch {
 // differed.
 pub fn Sketch.subtract(edit self, other: Sketch) fails Mismatch {
   claim fails == (@seed != other.seed or @capacity != other.capacity)
+  claim (fails :different_seeds) == (@seed != other.seed)
   claim if fails { identical(self, old self) } else { @matches(old self) }
   claim fails or every at in 0..level_count {
     every slot in fingerprint_slot..2 * @capacity {
@@ -187,6 +189,7 @@ pub fn Sketch.recover(self) -> Recovery {
 // of them if there are no more than the capacity, however many keys the two streams share.
 pub fn Sketch.differences(self, other: Sketch) -> Recovery fails Mismatch {
   claim fails == (@seed != other.seed or @capacity != other.capacity)
+  claim (fails :different_seeds) == (@seed != other.seed)
 
   var difference = copy self
   difference.subtract(other)

@@ -1,5 +1,7 @@
 import codec
 import random
+import sim
+import tasks
 
 fn seeded(number: Int, capacity: Capacity = default_capacity) -> Sketch {
   var rng = random.new(number)
@@ -79,6 +81,24 @@ test "another capacity is refused, even in an empty sketch" {
   other = seeded(1, each(3, 5))
   expect sketch.merge(other) fails :different_capacities
   expect sketch.subtract(other) fails :different_capacities
+}
+
+test "if the capacities differ too, the refusal names the seeds" {
+  var sketch = seeded(1, 3)
+  other = seeded(2, 4)
+  expect sketch.merge(other) fails :different_seeds
+  expect sketch.subtract(other) fails :different_seeds
+  expect sketch.differences(other) fails :different_seeds
+}
+
+test "a seed of the wrong size panics, and so does a capacity below 1" {
+  sim.allow_panics(1)
+  (size, capacity) = each((0, 1), (15, 1), (17, 1), (16, 0), (16, -1))
+  seed = List.filled(size, u8(7))
+  expect tasks.isolated(() => Sketch.new(seed, capacity)) fails tasks.StopReport {
+    reason: :panic,
+    ..,
+  }
 }
 
 test "every survivor is drawn about as often, whatever its count" {
