@@ -197,7 +197,16 @@ pub fn Sketch.differences(self, other: Sketch) -> Recovery fails Mismatch {
 }
 
 // The lower a key's rank, the sparser its level.
-fn level_of(seed: Seed, key: Int) -> Int { (hashes.rank(seed, key) | 1).leading_zeros() }
+fn level_of(seed: Seed, key: Int) -> Int {
+  claim 0 <= result < level_count
+
+  // Level 0 has the top half of the ranks, level 1 the next quarter, and so on. The last level has
+  // the two ranks that are left, so no level is skipped.
+  claim hashes.rank(seed, key) < 1 << (64 - result)
+  claim result == 63 or hashes.rank(seed, key) >= 1 << (63 - result)
+
+  (hashes.rank(seed, key) | 1).leading_zeros()
+}
 
 // What's written for a sketch. It leaves out the empty levels at the sparse end, but always has
 // level 0, whose size gives the capacity. So a few bytes can't ask a reader for a huge sketch.

@@ -247,3 +247,25 @@ test "a sample is the survivors with the lowest ranks" {
   expect sketch.sample(4).map(survivor => survivor.key) == by_rank[..4]
   expect sketch.recover().survivors()[..4] == sketch.sample(4)
 }
+
+// The first key that each level gets under this seed, found by a search with a SipHash written in
+// C. A stream needs billions of keys to reach the last of these levels.
+const pinned_seed = "0123456789abcdef"
+
+const first_keys: List<Int> = [
+  0, 2, 7, 3, 6, 32, 137, 97, 785, 872, 179, 1196, 20_478, 9048, 63_424, 13_002, 83_278, 14_301,
+  110_368, 2_624_048, 3_197_655, 10_386_625, 18_596_301, 22_274_003, 12_830_320, 7_973_829,
+  228_586_194, 125_177_927, 373_118_309, 1_540_651_204, 2_484_842_627, 995_645_348, 3_513_593_447,
+]
+
+test "the sparse levels are used, and each keeps its own keys" {
+  var sketch = Sketch.new(pinned_seed, 1)
+  for at, key in first_keys {
+    sketch.add(key)
+    expect not sketch.levels[at].is_empty()
+    expect sketch.draw() == Survivor { key, count: 1 }
+  }
+
+  expect Sketch.from_bytes(sketch.to_bytes()).recover() is :complete(found)
+    and found.map(survivor => survivor.key) == first_keys.reversed()
+}

@@ -1,0 +1,23 @@
+// Draws from five million survivors, which only the sparse levels can do, and then finds the few
+// that are left once the rest have been removed.
+
+import survivors { Sketch, Survivor }
+
+const key_count = 5_000_000
+
+fn main() {
+  var sketch = Sketch.new("0123456789abcdef")
+  for key in 0..key_count { sketch.add(key) }
+
+  // These keys have the three lowest ranks, by a search with a SipHash written in C.
+  lowest: List<Int> = [3_197_655, 2_624_048, 4_001_776]
+  if sketch.sample(3) != lowest.map(key => Survivor { key, count: 1 }) {
+    panic("the sample isn't the survivors with the lowest ranks")
+  }
+
+  sketch = Sketch.from_bytes(sketch.to_bytes())
+  for key in sketch.capacity..key_count { sketch.remove(key) }
+  :complete(found) = sketch.recover() else panic("the last survivors weren't all recovered")
+  expected = List.filled_by(sketch.capacity, key => Survivor { key, count: 1 })
+  if found.sorted_by(survivor => survivor.key) != expected { panic("the wrong keys survived") }
+}
