@@ -7,6 +7,7 @@ fn with_roots(roots: [Element]) -> List<Element> {
 expect evaluate([1, 2, 3], 10) == 321
 expect divide([7, 5, 1], [2, 1]) == Division { quotient: [3, 1], remainder: [1] }
 expect divide([7], [2, 1]) == Division { quotient: [], remainder: [7] }
+expect divide([7, 0], [0, 0, 1]) == Division { quotient: [], remainder: [7] }
 
 type FewElements = List<Element> where it.size <= 6
 
