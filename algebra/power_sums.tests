@@ -31,6 +31,8 @@ test "sums that no short list of terms has are refused" {
   expect solve([1, 1 << 64]) is none  // The point doesn't fit in 64 bits.
 }
 
+expect weight_at(1, [1, field.prime - 2, 1], [0, 1, 2, 3]) is none  // The root 1 is repeated.
+
 // A sketch that's read from outside may hold any sums at all.
 test "whatever is solved has the sums that were given" {
   signed = [each(-1..=2), each(-1..=2), each(0, 1, 2, 4), each(0, 1, 2, 8)]
