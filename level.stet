@@ -80,6 +80,7 @@ pub fn Level.recover(self, seed: Seed) -> List<Survivor>? {
 // If a list is wrong about some key's count, then whatever the other keys' fingerprints are, at
 // most one of that key's 2^64 possible fingerprints makes the total come out right.
 fn fingerprint_of(survivors: [Survivor], seed: Seed) -> Element {
+  require every survivor in survivors { -field.prime <= survivor.count < field.prime }
   claim result == field.residue(exact_fingerprint(survivors, seed))
 
   var total: Element = 0

@@ -9,6 +9,10 @@
 
 pub module
 
+// `from_bytes` lets in any sums at all, and the queries then run on them.
+must not panic
+must terminate
+
 import bytes { Bytes }
 import ./algebra/field
 import ./hashes { Seed }

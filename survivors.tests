@@ -220,6 +220,27 @@ test "damaged bytes never give a wrong answer" {
   expect damaged.recover() is :partial(found) and are_distinct_and_true(found, net_counts(updates))
 }
 
+test "a saved sum that's outside the field is refused" {
+  var encoded = bytes.encode(Unchecked {
+    seed: [0; seed_size],
+    levels: [UncheckedLevel { sums: [0, 0], fingerprint: 0 }],
+  })
+
+  expect Sketch.from_bytes(encoded).is_empty()
+
+  outside: i128 = each(-1, field.prime)
+  level = each(
+    UncheckedLevel { sums: [0, outside], fingerprint: 0 },
+    UncheckedLevel { sums: [0, 0], fingerprint: outside },
+  )
+  encoded = bytes.encode(Unchecked { seed: [0; seed_size], levels: [level] })
+  expect Sketch.from_bytes(encoded) fails Malformed {}
+}
+
+// The same layout as `Saved`, with no limits on the numbers.
+data Unchecked is Bytes { seed: Seed, levels: List<UncheckedLevel> }
+data UncheckedLevel { sums: List<i128>, fingerprint: i128 }
+
 test "saved levels of the wrong number or size are refused" {
   sizes: List<Size> = each([], [0], [1], [3], [2, 4], [4, 2], List.filled(level_count + 1, 2))
   misshapen = sizes.map(size => Level { sums: List.filled(size, 0), fingerprint: 0 })
