@@ -164,9 +164,9 @@ pub fn Sketch.sample(self, size: Size) -> List<Survivor> fails Crowded {
   }
 
   var found = List<Survivor>()
-  for level in reverse @levels {
+  for at in reverse 0..level_count {
     if found.size >= size { break }
-    found.append(level.recover(@seed) else fail Crowded {})
+    found.append(@recover_level(at) else fail Crowded {})
   }
 
   found.truncate(size)
@@ -176,11 +176,11 @@ pub fn Sketch.sample(self, size: Size) -> List<Survivor> fails Crowded {
 // Returns as many survivors as it can. That's all of them if there are no more than the capacity.
 pub fn Sketch.recover(self) -> Recovery {
   claim every survivor in result.survivors() { @is_checked(survivor) }
-  claim (result is :complete(_)) == every level in @levels { level.recover(@seed) is not none }
+  claim (result is :complete(_)) == every at in 0..level_count { @recover_level(at) is not none }
 
   var found = List<Survivor>(), is_complete = true
-  for level in reverse @levels {
-    match level.recover(@seed) {
+  for at in reverse 0..level_count {
+    match @recover_level(at) {
       some(survivors) => found.append(survivors)
       none => is_complete = false
     }
@@ -198,6 +198,19 @@ pub fn Sketch.differences(self, other: Sketch) -> Recovery fails Mismatch {
   var difference = copy self
   difference.subtract(other)
   difference.recover()
+}
+
+// Returns all of a level's survivors, or none if it's crowded or damaged. A saved level that has
+// moved still matches its fingerprint, but its keys belong elsewhere.
+fn Sketch.recover_level(self, at: Int) -> List<Survivor>? {
+  require 0 <= at < level_count
+  claim if result is some(found) {
+    @levels[at].vouches_for(found, @seed)
+      and every survivor in found { level_of(@seed, survivor.key) == at }
+  }
+
+  found = try @levels[at].recover(@seed)
+  if found.all(survivor => level_of(@seed, survivor.key) == at) { found } else { none }
 }
 
 // The lower a key's rank, the sparser its level.
@@ -250,11 +263,10 @@ internal spec fn Sketch.share(self, key: Int, at: Int, slot: Int) -> Int {
   if level_of(@seed, key) == at { levels.coefficient(@seed, key, slot) } else { 0 }
 }
 
-// Whether a survivor is in a list that a level gave back, and that its fingerprint vouches for.
+// Whether a survivor is in the list that its level gave back, and that its fingerprint vouches for.
 spec fn Sketch.is_checked(self, survivor: Survivor) -> Bool {
-  any level in @levels {
-    level.recover(@seed) is some(list) and list.has(survivor) and level.vouches_for(list, @seed)
-  }
+  at = level_of(@seed, survivor.key)
+  @recover_level(at) is some(list) and list.has(survivor) and @levels[at].vouches_for(list, @seed)
 }
 
 internal proof fn totals_decide_equality(a: Sketch, b: Sketch) {

@@ -290,3 +290,16 @@ test "the sparse levels are used, and each keeps its own keys" {
   expect Sketch.from_bytes(sketch.to_bytes()).recover() is :complete(found)
     and found.map(survivor => survivor.key) == first_keys.reversed()
 }
+
+// Each of these levels still matches its own fingerprint.
+test "a saved level that's in the wrong place counts as crowded" {
+  var sketch = Sketch.new(pinned_seed, 1)
+  for key in first_keys[..2] { sketch.add(key) }
+  (dense, sparse) = (sketch.levels[0], sketch.levels[1])
+  (moved, kept): (List<Level>, List<Int>) =
+    each(([sparse], []), ([sparse, dense], []), ([dense, dense], [first_keys[0]]))
+
+  damaged = Sketch.from_bytes(bytes.encode(Saved { seed: sketch.seed, levels: moved }))
+  expect damaged.recover() == :partial(kept.map(key => Survivor { key, count: 1 }))
+  expect damaged.draw() fails Crowded {}
+}
