@@ -22,7 +22,11 @@ pub fn Level.new(capacity: Capacity) -> Level {
   Level { sums: List<Element>.filled(2 * capacity, 0), fingerprint: 0 }
 }
 
-pub fn Level.is_empty(self) -> Bool { @fingerprint == 0 and @sums.all(sum => sum == 0) }
+pub fn Level.is_empty(self) -> Bool {
+  claim result == every slot in fingerprint_slot..@sums.size { @total(slot) == 0 }
+
+  @fingerprint == 0 and @sums.all(sum => sum == 0)
+}
 
 pub fn Level.add(edit self, seed: Seed, key: Int, count: i128) {
   require -field.prime <= count < field.prime
@@ -66,7 +70,11 @@ pub fn Level.subtract(edit self, other: Level) {
 
 // Returns all of the level's survivors in order of rank, or none if there are too many.
 pub fn Level.recover(self, seed: Seed) -> List<Survivor>? {
-  claim if result is some(survivors) { @vouches_for(survivors, seed) }
+  claim if result is some(survivors) {
+    @vouches_for(survivors, seed) and are_ranked_survivors(survivors, seed)
+  }
+
+  claim (result is some(survivors) and survivors.is_empty()) == @is_empty()
 
   terms = try power_sums.solve(@sums)
   var candidates = terms.map(term => {
@@ -74,7 +82,21 @@ pub fn Level.recover(self, seed: Seed) -> List<Survivor>? {
   })
 
   candidates.sort_by(candidate => hashes.rank(seed, candidate.key))
-  if fingerprint_of(candidates, seed) == @fingerprint { candidates } else { none }
+  if @accepts(candidates, seed) { candidates } else { none }
+}
+
+// Checks the solver's answer. The fingerprint alone would pass a key that's gone, with a count of
+// 0, or a key that's listed twice, with its count split in two.
+fn Level.accepts(self, candidates: [Survivor], seed: Seed) -> Bool {
+  require every candidate in candidates { -field.prime <= candidate.count < field.prime }
+  claim result == (@vouches_for(candidates, seed) and are_different_and_nonzero(candidates))
+
+  for at, candidate in candidates {
+    if candidate.count == 0 { return false }
+    if candidates[..at].any(earlier => earlier.key == candidate.key) { return false }
+  }
+
+  fingerprint_of(candidates, seed) == @fingerprint
 }
 
 // If a list is wrong about some key's count, then whatever the other keys' fingerprints are, at
@@ -113,6 +135,21 @@ pub spec fn coefficient(seed: Seed, key: Int, slot: Int) -> Int {
 // Whether these keys and counts account for the level's whole fingerprint.
 pub spec fn Level.vouches_for(self, survivors: [Survivor], seed: Seed) -> Bool {
   field.residue(exact_fingerprint(survivors, seed)) == @fingerprint
+}
+
+// Whether a list has no key twice and none that's gone, and has the lowest ranks first.
+pub spec fn are_ranked_survivors(survivors: [Survivor], seed: Seed) -> Bool {
+  are_different_and_nonzero(survivors) and every j in 0..survivors.size {
+    every i in 0..j {
+      hashes.rank(seed, survivors[i].key) <= hashes.rank(seed, survivors[j].key)
+    }
+  }
+}
+
+spec fn are_different_and_nonzero(survivors: [Survivor]) -> Bool {
+  every j in 0..survivors.size {
+    survivors[j].count != 0 and every i in 0..j { survivors[i].key != survivors[j].key }
+  }
 }
 
 spec fn exact_fingerprint(survivors: [Survivor], seed: Seed) -> Int {

@@ -40,3 +40,16 @@ test "the fingerprint notices survivors whose sums all cancel" {
   expect level.sums == [0, 0, 0, 0]
   expect not level.is_empty() and level.recover(seed) is none
 }
+
+test "a key that's gone or repeated is refused, though the fingerprint matches" {
+  right = [Survivor { key: 10, count: 3 }]
+  level = level_of(right, 2)
+  expect level.accepts(right, seed)
+
+  wrong = each(
+    [Survivor { key: 10, count: 3 }, Survivor { key: 20, count: 0 }],
+    [Survivor { key: 10, count: 1 }, Survivor { key: 10, count: 2 }],
+  )
+  expect fingerprint_of(wrong, seed) == level.fingerprint
+  expect not level.accepts(wrong, seed)
+}
