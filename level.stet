@@ -88,7 +88,7 @@ pub fn Level.recover(self, seed: Seed) -> List<Survivor>? {
 // Checks the solver's answer. The fingerprint alone would pass a key that's gone, with a count of
 // 0, or a key that's listed twice, with its count split in two.
 fn Level.accepts(self, candidates: [Survivor], seed: Seed) -> Bool {
-  require every candidate in candidates { -field.prime <= candidate.count < field.prime }
+  proved require every candidate in candidates { -field.prime <= candidate.count < field.prime }
   claim result == (@vouches_for(candidates, seed) and are_different_and_nonzero(candidates))
 
   for at, candidate in candidates {
@@ -102,7 +102,7 @@ fn Level.accepts(self, candidates: [Survivor], seed: Seed) -> Bool {
 // If a list is wrong about some key's count, then whatever the other keys' fingerprints are, at
 // most one of that key's 2^64 possible fingerprints makes the total come out right.
 fn fingerprint_of(survivors: [Survivor], seed: Seed) -> Element {
-  require every survivor in survivors { -field.prime <= survivor.count < field.prime }
+  proved require every survivor in survivors { -field.prime <= survivor.count < field.prime }
   claim result == field.residue(exact_fingerprint(survivors, seed))
 
   var total: Element = 0

@@ -13,10 +13,12 @@ pub module
 must not panic
 must terminate
 
+part proofs/survivors
+
 import bytes { Bytes }
 import ./algebra/field
 import ./hashes { Seed }
-import ./level as levels { Level, fingerprint_slot }
+import ./level as levels { Level, are_ranked_survivors, fingerprint_slot }
 
 pub type Survivor = levels.Survivor
 pub type Capacity = levels.Capacity
@@ -176,16 +178,27 @@ pub fn Sketch.sample(self, size: Size) -> List<Survivor> fails Crowded {
 // Returns as many survivors as it can. That's all of them if there are no more than the capacity.
 pub fn Sketch.recover(self) -> Recovery {
   claim every survivor in result.survivors() { @is_checked(survivor) }
+  claim are_ranked_survivors(result.survivors(), @seed)
+
+  // If it says that nothing else survives, no level has anything left over.
+  claim if result is :complete(all) {
+    every at in 0..level_count { @is_explained_by(all, at) }
+  }
+
+  claim result.survivors() == @found_from(0)
   claim (result is :complete(_)) == every at in 0..level_count { @recover_level(at) is not none }
 
   var found = List<Survivor>(), is_complete = true
   for at in reverse 0..level_count {
+    invariant found == @found_from(at)
+
     match @recover_level(at) {
       some(survivors) => found.append(survivors)
       none => is_complete = false
     }
   }
 
+  proof found_is_sound(self, 0)
   if is_complete { :complete(found) } else { :partial(found) }
 }
 
@@ -206,6 +219,7 @@ fn Sketch.recover_level(self, at: Int) -> List<Survivor>? {
   require 0 <= at < level_count
   claim if result is some(found) {
     @levels[at].vouches_for(found, @seed)
+      and are_ranked_survivors(found, @seed)
       and every survivor in found { level_of(@seed, survivor.key) == at }
   }
 
@@ -269,11 +283,22 @@ spec fn Sketch.is_checked(self, survivor: Survivor) -> Bool {
   @recover_level(at) is some(list) and list.has(survivor) and @levels[at].vouches_for(list, @seed)
 }
 
-internal proof fn totals_decide_equality(a: Sketch, b: Sketch) {
-  require a.matches(b)
-  require every at in 0..level_count {
-    every slot in fingerprint_slot..2 * a.capacity { a.total(at, slot) == b.total(at, slot) }
-  }
+// What the levels from this one up give back, sparsest first, leaving out those that are crowded.
+spec fn Sketch.found_from(self, at: Int) -> [Survivor] {
+  require 0 <= at <= level_count
+  decreases level_count - at
 
-  claim a == b
+  if at == level_count { return [] }
+  @found_from(at + 1) + (@recover_level(at) else [])
+}
+
+// Whether those of the survivors that belong in a level add up to its whole fingerprint.
+internal spec fn Sketch.is_explained_by(self, survivors: [Survivor], at: Int) -> Bool {
+  require 0 <= at < level_count
+
+  @levels[at].vouches_for(@in_level(survivors, at), @seed)
+}
+
+spec fn Sketch.in_level(self, survivors: [Survivor], at: Int) -> [Survivor] {
+  survivors.filter(survivor => level_of(@seed, survivor.key) == at)
 }

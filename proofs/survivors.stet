@@ -1,0 +1,42 @@
+// The lemmas that the claims in survivors.stet and proved.stet rest on.
+
+part of survivors
+
+// What holds for each level's answer also holds when those answers are joined.
+proof fn found_is_sound(sketch: Sketch, from: Int) {
+  require 0 <= from <= level_count
+  decreases level_count - from
+
+  spec found = sketch.found_from(from)
+  claim every survivor in found {
+    level_of(sketch.seed, survivor.key) >= from and sketch.is_checked(survivor)
+  }
+
+  claim are_ranked_survivors(found, sketch.seed)
+  claim every at in from..level_count {
+    if sketch.recover_level(at) is not none { sketch.is_explained_by(found, at) }
+  }
+
+  if from == level_count { return }
+  found_is_sound(sketch, from + 1)
+
+  // Picking one level's keys out of the list gives just what that level gave.
+  spec sparser = sketch.found_from(from + 1)
+  spec here = sketch.recover_level(from) else []
+  prove sketch.in_level(sparser, from) == [] and sketch.in_level(here, from) == here
+  prove sketch.in_level(found, from) == here
+  prove every at in from + 1..level_count {
+    sketch.in_level(found, at) == sketch.in_level(sparser, at)
+  } by {
+    prove sketch.in_level(here, at) == []
+  }
+}
+
+internal proof fn totals_decide_equality(a: Sketch, b: Sketch) {
+  require a.matches(b)
+  require every at in 0..level_count {
+    every slot in fingerprint_slot..2 * a.capacity { a.total(at, slot) == b.total(at, slot) }
+  }
+
+  claim a == b
+}
