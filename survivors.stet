@@ -146,7 +146,13 @@ fn Sketch.check_matches(self, other: Sketch) fails Mismatch {
 }
 
 // Whether every key has canceled out.
-pub fn Sketch.is_empty(self) -> Bool { @levels.all(level => level.is_empty()) }
+pub fn Sketch.is_empty(self) -> Bool {
+  claim result == every at in 0..level_count {
+    every slot in fingerprint_slot..2 * @capacity { @total(at, slot) == 0 }
+  }
+
+  @levels.all(level => level.is_empty())
+}
 
 // Returns a random survivor, or none if nothing survives. All are equally likely, whatever their
 // counts. The seed makes the choice, so asking again gives the same one.
@@ -154,6 +160,9 @@ pub fn Sketch.is_empty(self) -> Bool { @levels.all(level => level.is_empty()) }
 // The chance that it fails is at most 1 in 2^(capacity + 1) - 1.
 pub fn Sketch.draw(self) -> Survivor? fails Crowded {
   claim if succeeds and result is some(survivor) { @is_checked(survivor) }
+  claim (succeeds and result is none) == @is_empty()
+  claim fails == (@sample(1) fails)
+  claim if succeeds { result == @sample(1).first() }
 
   @sample(1).first()
 }
@@ -165,8 +174,33 @@ pub fn Sketch.sample(self, size: Size) -> List<Survivor> fails Crowded {
     result.size <= size and every survivor in result { @is_checked(survivor) }
   }
 
+  claim if succeeds {
+    result == @recover().survivors().first_items(size) and are_ranked_survivors(result, @seed)
+  }
+
+  // A part is never passed off as the whole.
+  claim if succeeds and result.size < size { @recover() == :complete(result) }
+
+  // It never skips a crowded level, whose keys would have come first.
+  claim if succeeds {
+    every survivor in result {
+      every at in level_of(@seed, survivor.key)..level_count { @recover_level(at) is not none }
+    }
+  }
+
+  // It fails just when it needs a crowded level.
+  claim fails == any at in 0..level_count {
+    @recover_level(at) is none and @found_from(at + 1).size < size
+  }
+
+  proof found_is_sound(self, 0)
+  proof found_only_grows(self, 0)
   var found = List<Survivor>()
   for at in reverse 0..level_count {
+    invariant found == @found_from(at)
+    invariant every sparser in at..level_count { @recover_level(sparser) is not none }
+    invariant every survivor in found { level_of(@seed, survivor.key) >= at }
+
     if found.size >= size { break }
     found.append(@recover_level(at) else fail Crowded {})
   }
@@ -185,6 +219,7 @@ pub fn Sketch.recover(self) -> Recovery {
     every at in 0..level_count { @is_explained_by(all, at) }
   }
 
+  claim (result is :complete(all) and all.is_empty()) == @is_empty()
   claim result.survivors() == @found_from(0)
   claim (result is :complete(_)) == every at in 0..level_count { @recover_level(at) is not none }
 
@@ -222,6 +257,8 @@ fn Sketch.recover_level(self, at: Int) -> List<Survivor>? {
       and are_ranked_survivors(found, @seed)
       and every survivor in found { level_of(@seed, survivor.key) == at }
   }
+
+  claim (result is some(found) and found.is_empty()) == @levels[at].is_empty()
 
   found = try @levels[at].recover(@seed)
   if found.all(survivor => level_of(@seed, survivor.key) == at) { found } else { none }

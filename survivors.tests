@@ -204,6 +204,32 @@ test "keys that all share a level are recovered up to the capacity, and then ref
   expect sketch.draw() fails Crowded {}
 }
 
+// Each of three levels is empty, full or crowded, in every combination.
+test "a sample fails just when it needs a crowded level, and is never cut short" {
+  var sketch = seeded(1, 2)
+  by_rank = List.filled_by(100, key => key).sorted_by(key => hashes.rank(sketch.seed, key))
+  var readable = List<Survivor>(), before_crowded: Size? = none
+  for at in reverse 0..3 {
+    keys = by_rank.filter(key => level_of(sketch.seed, key) == at)[..each(0, 2, 3)]
+    for key in keys { sketch.add(key) }
+    if keys.size <= sketch.capacity {
+      readable.append(keys.map(key => Survivor { key, count: 1 }))
+    } else if before_crowded is none {
+      before_crowded = readable.size
+    }
+  }
+
+  expect sketch.recover()
+    == if before_crowded is none { :complete(readable) } else { :partial(readable) }
+  for size in 0..8 {
+    if before_crowded is some(available) and size > available {
+      expect sketch.sample(size) fails Crowded {}
+    } else {
+      expect sketch.sample(size) == readable.first_items(size)
+    }
+  }
+}
+
 test "a sketch reads back from its bytes" (seed: Int, updates: List<Update>) {
   sketch = sketch_of(updates, seed)
   expect Sketch.from_bytes(sketch.to_bytes()) == sketch

@@ -12,6 +12,8 @@ proof fn found_is_sound(sketch: Sketch, from: Int) {
     level_of(sketch.seed, survivor.key) >= from and sketch.is_checked(survivor)
   }
 
+  claim found.is_empty()
+    == every at in from..level_count { (sketch.recover_level(at) else []).is_empty() }
   claim are_ranked_survivors(found, sketch.seed)
   claim every at in from..level_count {
     if sketch.recover_level(at) is not none { sketch.is_explained_by(found, at) }
@@ -30,6 +32,21 @@ proof fn found_is_sound(sketch: Sketch, from: Int) {
   } by {
     prove sketch.in_level(here, at) == []
   }
+}
+
+// Going on to denser levels only adds to the end of what has been found.
+proof fn found_only_grows(sketch: Sketch, from: Int) {
+  require 0 <= from <= level_count
+  decreases level_count - from
+  claim every at in from..=level_count {
+    sketch.found_from(at).is_prefix_of(sketch.found_from(from))
+  }
+
+  claim every dense in from..=level_count {
+    every at in dense..=level_count { sketch.found_from(at).size <= sketch.found_from(dense).size }
+  }
+
+  if from < level_count { found_only_grows(sketch, from + 1) }
 }
 
 internal proof fn totals_decide_equality(a: Sketch, b: Sketch) {
