@@ -152,6 +152,6 @@ spec fn are_different_and_nonzero(survivors: [Survivor]) -> Bool {
   }
 }
 
-spec fn exact_fingerprint(survivors: [Survivor], seed: Seed) -> Int {
+pub spec fn exact_fingerprint(survivors: [Survivor], seed: Seed) -> Int {
   survivors.sum(survivor => survivor.count * hashes.fingerprint(seed, survivor.key))
 }

@@ -53,6 +53,25 @@ pub fn subtracting_undoes_merging(edit sketch: Sketch, other: Sketch) {
   proof survivors.totals_decide_equality(sketch, old sketch)
 }
 
+// What two streams share has no effect on their differences, however large it is.
+pub fn differences_ignore_what_is_shared(
+  seed: Seed,
+  capacity: Capacity,
+  shared: [Update],
+  extra: [Update],
+) -> Bool {
+  claim succeeds and result
+
+  empty = Sketch.new(seed, capacity)
+  theirs = after_updates(empty, shared)
+  ours = after_updates(theirs, extra)
+  alone = after_updates(empty, extra)
+  var difference = copy ours
+  difference.subtract(theirs)
+  proof survivors.totals_decide_equality(difference, alone)
+  ours.differences(theirs) == alone.recover()
+}
+
 fn after_updates(start: Sketch, updates: [Update]) -> Sketch {
   claim has_absorbed(result, start, updates)
 

@@ -212,6 +212,10 @@ pub fn Sketch.sample(self, size: Size) -> List<Survivor> fails Crowded {
 // Returns as many survivors as it can. That's all of them if there are no more than the capacity.
 pub fn Sketch.recover(self) -> Recovery {
   claim every survivor in result.survivors() { @is_checked(survivor) }
+  claim every survivor in result.survivors() {
+    @is_explained_by(result.survivors(), level_of(@seed, survivor.key))
+  }
+
   claim are_ranked_survivors(result.survivors(), @seed)
 
   // If it says that nothing else survives, no level has anything left over.
@@ -242,9 +246,23 @@ pub fn Sketch.recover(self) -> Recovery {
 pub fn Sketch.differences(self, other: Sketch) -> Recovery fails Mismatch {
   claim fails == (@seed != other.seed or @capacity != other.capacity)
   claim (fails :different_seeds) == (@seed != other.seed)
+  claim (succeeds and result is :complete(all) and all.is_empty()) == (self == other)
+
+  // A key only comes back if its level's fingerprints differ by just what was found there.
+  claim if succeeds {
+    are_ranked_survivors(result.survivors(), @seed) and every survivor in result.survivors() {
+      @differs_by(other, result.survivors(), level_of(@seed, survivor.key))
+    }
+  }
+
+  // If it says that nothing else differs, that holds for every level.
+  claim if succeeds and result is :complete(all) {
+    every at in 0..level_count { @differs_by(other, all, at) }
+  }
 
   var difference = copy self
   difference.subtract(other)
+  prove if difference.is_empty() { self == other } by { totals_decide_equality(self, other) }
   difference.recover()
 }
 
@@ -334,6 +352,14 @@ internal spec fn Sketch.is_explained_by(self, survivors: [Survivor], at: Int) ->
   require 0 <= at < level_count
 
   @levels[at].vouches_for(@in_level(survivors, at), @seed)
+}
+
+// Whether they add up to this sketch's fingerprint for the level, less the other's.
+spec fn Sketch.differs_by(self, other: Sketch, survivors: [Survivor], at: Int) -> Bool {
+  require 0 <= at < level_count
+
+  field.residue(levels.exact_fingerprint(@in_level(survivors, at), @seed))
+    == field.residue(@total(at, fingerprint_slot) - other.total(at, fingerprint_slot))
 }
 
 spec fn Sketch.in_level(self, survivors: [Survivor], at: Int) -> [Survivor] {

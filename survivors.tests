@@ -170,19 +170,35 @@ fn are_distinct_and_true(found: [Survivor], counts: Map<Int, i128>) -> Bool {
 type SmallNumber = Int where -4 <= it <= 4
 data SmallUpdate { key: SmallNumber, count: SmallNumber }
 
+fn expect_right(recovery: Recovery, counts: Map<Int, i128>, capacity: Capacity) {
+  match recovery {
+    :complete(found) => expect are_distinct_and_true(found, counts) and found.size == counts.size
+    :partial(found) => {
+      expect are_distinct_and_true(found, counts)
+      expect counts.size > max(found.size, capacity)
+    }
+  }
+}
+
+test "differences agree with a Map" (
+  seed: Int,
+  common: List<Update>,
+  a: List<SmallUpdate>,
+  b: List<SmallUpdate>,
+) {
+  ours = a.map(update => Update { key: update.key, count: update.count })
+  theirs = b.map(update => Update { key: update.key, count: update.count })
+  counts = net_counts(ours + theirs.map(update => Update { ..update, count: -update.count }))
+  recovery = sketch_of(common + ours, seed).differences(sketch_of(theirs + common, seed))
+  expect_right(recovery, counts, 3)
+}
+
 test "answers agree with a Map" (seed: Int, large: List<Update>, small: List<SmallUpdate>) {
   updates = large + small.map(update => Update { key: update.key, count: update.count })
   counts = net_counts(updates)
   sketch = sketch_of(updates, seed, each(1, 4))
   expect sketch.is_empty() == counts.is_empty()
-
-  match sketch.recover() {
-    :complete(found) => expect are_distinct_and_true(found, counts) and found.size == counts.size
-    :partial(found) => {
-      expect are_distinct_and_true(found, counts)
-      expect counts.size > max(found.size, sketch.capacity)
-    }
-  }
+  expect_right(sketch.recover(), counts, sketch.capacity)
 
   sample = sketch.sample(2) catch _ {
     expect counts.size > sketch.capacity
