@@ -72,6 +72,12 @@ pub fn differences_ignore_what_is_shared(
   ours.differences(theirs) == alone.recover()
 }
 
+pub fn saved_bytes_read_back(sketch: Sketch) -> Bool {
+  claim succeeds and result
+
+  Sketch.from_bytes(sketch.to_bytes()) == sketch
+}
+
 fn after_updates(start: Sketch, updates: [Update]) -> Sketch {
   claim has_absorbed(result, start, updates)
 
