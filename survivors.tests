@@ -333,6 +333,23 @@ test "the sparse levels are used, and each keeps its own keys" {
     and found.map(survivor => survivor.key) == first_keys.reversed()
 }
 
+test "damage to any one saved total is noticed, and spares the other levels" {
+  var sketch = Sketch.new(pinned_seed, 2)
+  for key in first_keys[..3] { sketch.add(key) }
+  var saved = Saved { seed: sketch.seed, levels: sketch.levels[..5] }
+  at = each(0..5)
+  edit level = saved.levels[at]
+  slot = each(fingerprint_slot..level.sums.size)
+  edit total = if slot == fingerprint_slot { level.fingerprint } else { level.sums[slot] }
+  total = field.add(total, 1)
+
+  damaged = Sketch.from_bytes(bytes.encode(saved))
+  spared =
+    sketch.recover().survivors().filter(survivor => level_of(sketch.seed, survivor.key) != at)
+  expect damaged.recover() == :partial(spared)
+  expect damaged.sample(4) fails Crowded {}
+}
+
 // Each of these levels still matches its own fingerprint.
 test "a saved level that's in the wrong place counts as crowded" {
   var sketch = Sketch.new(pinned_seed, 1)

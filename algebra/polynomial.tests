@@ -16,6 +16,11 @@ test "the roots of a product of distinct factors are found" (elements: FewElemen
   expect distinct_roots(with_roots(roots))?.sorted() == roots.sorted()
 }
 
+test "roots are found even if the first 43 shifts don't separate them" {
+  roots: List<Element> = [1_822_584, 2_702_023]
+  expect distinct_roots(with_roots(roots))?.sorted() == roots.sorted()
+}
+
 test "a repeated root is refused" {
   repeated: Element = each(0, 1, field.prime - 1)
   expect distinct_roots(with_roots([repeated, repeated])) is none

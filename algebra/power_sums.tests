@@ -1,3 +1,5 @@
+import random
+
 fn sums_of(terms: [Term], size: Size) -> List<Element> {
   var sums = List<Element>.filled(size, 0)
   for term in terms { add(edit sums, term) }
@@ -17,6 +19,16 @@ test "terms are recovered from twice as many sums, or more" (drawn: FewTerms) {
   terms.dedup_by(term => term.point)
   expect is_recovered(terms, 2 * terms.size)
   expect is_recovered(terms, 12)
+}
+
+test "many terms are recovered, with points and weights of full width" {
+  var rng = random.new(1)
+  terms = List.filled_by(40, _ => Term {
+    point: rng.next(),
+    weight: field.scale(field.prime / 3, rng.next()),
+  })
+
+  expect is_recovered(terms, 80)
 }
 
 test "terms are recovered when the early sums are 0, or a point is" {
@@ -40,4 +52,15 @@ test "whatever is solved has the sums that were given" {
   if solve(sums) is some(terms) {
     expect sums_of(terms, 4) == sums and terms.all(term => term.weight != 0)
   }
+}
+
+// Random sums would nearly all be refused at once, so these start from real ones.
+test "whatever is solved after one sum is changed still has the sums that were given" (
+  drawn: FewTerms,
+  changed: u8,
+  change: Element,
+) {
+  var sums = sums_of(drawn, 6)
+  sums[changed % 6] = field.add(sums[changed % 6], change)
+  if solve(sums) is some(terms) { expect sums_of(terms, 6) == sums }
 }
