@@ -4,7 +4,7 @@
 import ./algebra/field
 import ./hashes { Seed }
 import ./level { fingerprint_slot }
-import ./survivors { Capacity, Sketch, level_count }
+import ./survivors { Capacity, Recovery, Sketch, Survivor, level_count, level_of }
 
 pub data Update { key: Int, count: Int }
 
@@ -72,6 +72,35 @@ pub fn differences_ignore_what_is_shared(
   ours.differences(theirs) == alone.recover()
 }
 
+// This is what the chance of error rests on. If a list passed and were wrong about some key's net
+// count, that key's fingerprint would have to be the one value in 2^64 that makes the totals agree.
+pub fn answers_match_the_stream(seed: Seed, capacity: Capacity, updates: [Update]) -> Recovery {
+  claim every survivor in result.survivors() {
+    agrees_on_level(seed, result.survivors(), updates, level_of(seed, survivor.key))
+  }
+
+  claim if result is :complete(all) {
+    every at in 0..level_count { agrees_on_level(seed, all, updates, at) }
+  }
+
+  empty = Sketch.new(seed, capacity)
+  sketch = after_updates(empty, updates)
+  prove every at in 0..level_count {
+    sketch.total(at, fingerprint_slot) == field.residue(stream_fingerprint(seed, updates, at))
+  } by {
+    prove effect(empty, updates, at, fingerprint_slot) == stream_fingerprint(seed, updates, at)
+  }
+
+  recovery = sketch.recover()
+  prove every at in 0..level_count {
+    if sketch.is_explained_by(recovery.survivors(), at) {
+      agrees_on_level(seed, recovery.survivors(), updates, at)
+    }
+  }
+
+  recovery
+}
+
 pub fn saved_bytes_read_back(sketch: Sketch) -> Bool {
   claim succeeds and result
 
@@ -102,4 +131,21 @@ spec fn has_absorbed(sketch: Sketch, start: Sketch, updates: [Update]) -> Bool {
 
 spec fn effect(start: Sketch, updates: [Update], at: Int, slot: Int) -> Int {
   updates.sum(update => update.count * start.share(update.key, at, slot))
+}
+
+// Whether the keys that belong in a level have the same total of count * fingerprint in both lists.
+spec fn agrees_on_level(seed: Seed, found: [Survivor], updates: [Update], at: Int) -> Bool {
+  in_level = found.filter(survivor => level_of(seed, survivor.key) == at)
+  field.residue(level.exact_fingerprint(in_level, seed))
+    == field.residue(stream_fingerprint(seed, updates, at))
+}
+
+spec fn stream_fingerprint(seed: Seed, updates: [Update], at: Int) -> Int {
+  updates.sum(update => {
+    if level_of(seed, update.key) == at {
+      update.count * hashes.fingerprint(seed, update.key)
+    } else {
+      0
+    }
+  })
 }

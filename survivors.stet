@@ -283,7 +283,7 @@ fn Sketch.recover_level(self, at: Int) -> List<Survivor>? {
 }
 
 // The lower a key's rank, the sparser its level.
-fn level_of(seed: Seed, key: Int) -> Int {
+internal fn level_of(seed: Seed, key: Int) -> Int {
   claim 0 <= result < level_count
 
   // Level 0 has the top half of the ranks, level 1 the next quarter, and so on. The last level has
