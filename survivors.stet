@@ -238,6 +238,12 @@ pub fn Sketch.recover(self) -> Recovery {
   }
 
   proof found_is_sound(self, 0)
+
+  // Without this step, the prover needs a long search.
+  prove if is_complete {
+    every at in 0..level_count { @is_explained_by(found, at) }
+  }
+
   if is_complete { :complete(found) } else { :partial(found) }
 }
 

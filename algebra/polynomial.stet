@@ -104,6 +104,7 @@ fn greatest_common_divisor(take a: List<Element>, take b: List<Element>) -> List
     invariant is_monic(a) and b.last() != 0
     decreases b.size
 
+    // Writing the leading 1 directly makes this monic without relying on `inverse` being right.
     monic = multiply(b, [field.inverse(leading)]) + [1]
     b = divide(a, monic).remainder
     a = monic

@@ -52,6 +52,8 @@ fn shortest_recurrence(sums: [Element]) -> List<Element> {
   for at in 0..sums.size {
     invariant current.first() == 1 and current.size <= at + 1
     invariant -1 <= previous_error_at < at and 1 <= previous.size <= previous_error_at + 2
+
+    // The recurrence first grows at the first sum that isn't 0.
     invariant (current.size == 1) == every n in 0..at { sums[n] == 0 }
 
     var error: Element = 0
