@@ -67,18 +67,37 @@ where C is the binomial coefficient. Each level passes on about half of the keys
 | 16 | 35 KB | 0.2 µs | 1 in 131,071 | 1 in 851 | often |
 | 32 | 68 KB | 0.3 µs | 1 in 8 billion | 1 in 15 million | 1 in 147 |
 
-These chances are over the seed. They assume that SipHash-1-3 behaves like a random function, that far fewer than 2^63 keys survive, and that the updates depend on neither the seed nor the sketch's earlier answers. So don't drain a large sketch by removing each key that it draws, and don't show its bytes to anyone who may choose keys against it.
+These chances are over the seed. They assume that SipHash-1-3 behaves like a random function, that far fewer than 2^63 keys survive, that net counts stay below 2^126 in magnitude, and that the updates depend on neither the seed nor the sketch's earlier answers. So don't drain a large sketch by removing each key that it draws, and don't show its bytes to anyone who may choose keys against it.
 
 With the default capacity and five million survivors, a draw takes about 0.1 ms, `recover()` about 15 ms, and `to_bytes()` gives about 13 KB. Recovery time grows with the square of the capacity, to about 9 s at 512. bench/main.stet measures these.
 
+## Bytes from outside
+No bytes can make `from_bytes` or a later query panic, but they do choose the capacity, and so the cost. A sketch can take about 1,000 times as much memory as its bytes. So limit their size before you read them, and check `capacity` before you query.
+
+The bytes have no checksum or signature. A query treats a level that was altered or moved as crowded, but can't tell if one was emptied or left out, or if the bytes are those of some other sketch.
+
 ## What's proved
+**Updates and merging**
 - Adding a key and then removing it restores any sketch exactly, and so does merging a sketch and then subtracting it.
 - The same updates in any order give equal sketches. So does cutting a stream in two and merging the sketches of its parts.
-- `merge`, `subtract` and `differences` refuse exactly when the seeds or capacities differ, and a refusal changes nothing.
+- `merge`, `subtract` and `differences` refuse exactly when the seeds or capacities differ, and name the seeds whenever those do. A refusal changes nothing.
 - An update changes each sum and fingerprint by exactly the key's share, modulo the prime.
+- Level 0 gets the top half of the first hash's values, level 1 the next quarter, and so on through all 64 levels.
 
-The proofs cover calls that return. The laws about several calls are in proved.stet.
+**Queries**
+- A part isn't passed off as the whole. `recover` and `differences` only say `:complete`, and `sample` only returns fewer keys than you asked for, if the keys that they return account for every level's fingerprint.
+- `draw` returns none exactly when all the sums and fingerprints are 0, which is what `is_empty` says. `differences` returns `:complete([])` exactly when the two sketches are equal.
+- A sample is the start of the list that `recover` gives, which is in order of the first hash, and a draw is its first key. They never skip a crowded level, and they fail only if they need one.
+- The updates that two streams share have no effect on their `differences`.
 
-**Checked on every call:** the keys that a query returns match their level's fingerprint. It's proved that `draw`, `sample` and `recover` return no key that hasn't passed this check.
+**Any input**
+- Every sketch reads back from its bytes.
+- No call panics or runs forever, whatever bytes the sketch was read from, as long as `Sketch.new` gets 16 bytes and a capacity of at least 1, and `sample` a size that isn't negative. This doesn't limit a call's time, or rule out running out of memory.
 
-**Only tested:** that solving the sums finds the survivors, and so that queries agree with a Map of the counts; that draws are uniform and fail no more often than stated; and that bytes read back, and damaged ones give no wrong answer. The chances above are worked out by hand, and 2^-58 is too small to test.
+The laws about several calls are in proved.stet.
+
+**Checked on every call:** the keys that a level gives back belong in that level, are all different, have counts other than 0, and add up to its fingerprint. A level that fails this check counts as crowded. It's proved that `draw`, `sample`, `recover` and `differences` return no key that hasn't passed it, and that the fingerprint is the one that your updates add up to.
+
+**Where the proofs stop:** a wrong list can still match a fingerprint, by chance. The chances above are worked out by hand, and 2^-58 is too small to test. The proofs would also allow every level that isn't empty to count as crowded.
+
+**Only tested:** that solving the sums finds the survivors whenever a level has no more than `capacity`, and so that queries agree with a Map of the counts; that draws are uniform and fail no more often than stated; that damaged bytes give no wrong answer; and that the hashes and the saved layout don't change. test/millions.stet samples five million survivors.

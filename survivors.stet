@@ -301,7 +301,8 @@ internal fn level_of(seed: Seed, key: Int) -> Int {
 }
 
 // What's written for a sketch. It leaves out the empty levels at the sparse end, but always has
-// level 0, whose size gives the capacity. So a few bytes can't ask a reader for a huge sketch.
+// level 0, whose size gives the capacity. So a sketch's memory is at most about 1,000 times its
+// bytes.
 data Saved is Bytes { seed: Seed, levels: List<Level> }
 
 // Returns the sketch in a form that can be saved or sent. It includes the seed.
