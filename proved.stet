@@ -58,18 +58,34 @@ pub fn differences_ignore_what_is_shared(
   seed: Seed,
   capacity: Capacity,
   shared: [Update],
-  extra: [Update],
+  only_ours: [Update],
+  only_theirs: [Update],
 ) -> Bool {
   claim succeeds and result
 
   empty = Sketch.new(seed, capacity)
-  theirs = after_updates(empty, shared)
-  ours = after_updates(theirs, extra)
-  alone = after_updates(empty, extra)
-  var difference = copy ours
-  difference.subtract(theirs)
-  proof survivors.totals_decide_equality(difference, alone)
-  ours.differences(theirs) == alone.recover()
+  base = after_updates(empty, shared)
+  (ours, theirs) = (after_updates(base, only_ours), after_updates(base, only_theirs))
+  (ours_alone, theirs_alone) = (after_updates(empty, only_ours), after_updates(empty, only_theirs))
+  var with_shared = copy ours, without_shared = copy ours_alone
+  with_shared.subtract(theirs)
+  without_shared.subtract(theirs_alone)
+  prove every at in 0..level_count {
+    every slot in fingerprint_slot..2 * capacity {
+      with_shared.total(at, slot) == without_shared.total(at, slot)
+    }
+  } by {
+    prove effect(base, only_ours, at, slot) == effect(empty, only_ours, at, slot)
+    prove effect(base, only_theirs, at, slot) == effect(empty, only_theirs, at, slot)
+    field.shared_part_cancels(
+      base.total(at, slot),
+      effect(empty, only_ours, at, slot),
+      effect(empty, only_theirs, at, slot),
+    )
+  }
+
+  proof survivors.totals_decide_equality(with_shared, without_shared)
+  ours.differences(theirs) == ours_alone.differences(theirs_alone)
 }
 
 // This is what the chance of error rests on. If a list passed and were wrong about some key's net

@@ -90,3 +90,14 @@ fn reduce_unsigned(sum: i128) -> Element {
 pub proof fn factor_may_be_reduced(start: Int, a: Int, b: Int) {
   claim residue(start + residue(a) * b) == residue(start + a * b)
 }
+
+pub proof fn shared_part_cancels(shared: Int, a: Int, b: Int) {
+  claim residue(residue(shared + a) - residue(shared + b)) == residue(residue(a) - residue(b))
+
+  difference_may_be_reduced(shared + a, shared + b)
+  difference_may_be_reduced(a, b)
+}
+
+proof fn difference_may_be_reduced(a: Int, b: Int) {
+  claim residue(residue(a) - residue(b)) == residue(a - b)
+}
