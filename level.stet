@@ -137,19 +137,28 @@ pub spec fn Level.vouches_for(self, survivors: [Survivor], seed: Seed) -> Bool {
   field.residue(exact_fingerprint(survivors, seed)) == @fingerprint
 }
 
-// Whether a list has no key twice and none that's gone, and has the lowest ranks first.
+// Whether a list has no key twice and none that's gone, has its counts in range, and has the lowest
+// ranks first.
 pub spec fn are_ranked_survivors(survivors: [Survivor], seed: Seed) -> Bool {
-  are_different_and_nonzero(survivors) and every j in 0..survivors.size {
-    every i in 0..j {
-      hashes.rank(seed, survivors[i].key) <= hashes.rank(seed, survivors[j].key)
+  are_different_and_nonzero(survivors)
+    and have_counts_in_range(survivors)
+    and every j in 0..survivors.size {
+      every i in 0..j {
+        hashes.rank(seed, survivors[i].key) <= hashes.rank(seed, survivors[j].key)
+      }
     }
-  }
 }
 
 spec fn are_different_and_nonzero(survivors: [Survivor]) -> Bool {
   every j in 0..survivors.size {
     survivors[j].count != 0 and every i in 0..j { survivors[i].key != survivors[j].key }
   }
+}
+
+// A fingerprint only fixes a count modulo the prime, so it can't tell -1 from 2^127 - 2. No two
+// counts in this range are alike in that way.
+spec fn have_counts_in_range(survivors: [Survivor]) -> Bool {
+  every survivor in survivors { -(1 << 126) < survivor.count < 1 << 126 }
 }
 
 pub spec fn exact_fingerprint(survivors: [Survivor], seed: Seed) -> Int {
