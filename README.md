@@ -89,7 +89,7 @@ The bytes have no checksum or signature. A query treats a level that was altered
 - `draw` returns none exactly when all the sums and fingerprints are 0, which is what `is_empty` says. `differences` returns `:complete([])` exactly when the two sketches are equal.
 - A sample is the start of the list that `recover` gives, which is in order of the first hash, and a draw is its first key. They never skip a crowded level, and they fail only if they need one.
 - Every count that comes back is below 2^126 in magnitude, so -1 is never given as 2^127 - 2, which has the same fingerprint.
-- The updates that two streams share have no effect on their `differences`.
+- The updates that two streams share have no effect on their `differences`. If you merge in a second sketch, the `differences` from before are exactly what that sketch's `recover` gives.
 
 **Any input**
 - Every sketch reads back from its bytes.

@@ -53,6 +53,19 @@ pub fn subtracting_undoes_merging(edit sketch: Sketch, other: Sketch) {
   proof survivors.totals_decide_equality(sketch, old sketch)
 }
 
+// Comparing loses nothing: it gives every example that a sketch of just the extra updates would.
+pub fn differences_recover_what_was_merged(theirs: Sketch, extra: Sketch) -> Bool {
+  proved require theirs.matches(extra)
+  claim succeeds and result
+
+  var ours = copy theirs
+  ours.merge(extra)
+  var difference = copy ours
+  difference.subtract(theirs)
+  proof survivors.totals_decide_equality(difference, extra)
+  ours.differences(theirs) == extra.recover()
+}
+
 // What two streams share has no effect on their differences, however large it is.
 pub fn differences_ignore_what_is_shared(
   seed: Seed,
