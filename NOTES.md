@@ -17,4 +17,4 @@
 - A seed that isn't 16 bytes, or a capacity below 1, is the caller's mistake, and panics.
 - If both the seeds and the capacities differ, the refusal names the seeds.
 - Saved bytes have no checksum. Damage that leaves their layout valid is noticed by a query that reads the damaged level, and treats it as crowded. That includes a level that's in the wrong place, but not one that's lost altogether (see the open questions).
-- The hashes and the saved layout stay the same between releases, so that old sketches still merge with new ones.
+- The hashes, the default capacity and the saved layout stay the same between releases, so that old sketches still merge with new ones.

@@ -101,4 +101,4 @@ The laws about several calls are in proved.stet.
 
 **Where the proofs stop:** a wrong list can still match a fingerprint, by chance. The chances above are worked out by hand, and 2^-58 is too small to test. The proofs would also allow every level that isn't empty to count as crowded.
 
-**Only tested:** that solving the sums finds the survivors whenever a level has no more than `capacity`, and so that queries agree with a Map of the counts; that draws are uniform and fail no more often than stated; that damaged bytes give no wrong answer; and that the hashes and the saved layout don't change. test/millions.stet samples five million survivors.
+**Only tested:** that solving the sums finds the survivors whenever a level has no more than `capacity`, and so that queries agree with a Map of the counts; that draws are uniform and fail no more often than stated; that damaged bytes give no wrong answer; and that the hashes, the default capacity and the saved layout don't change. test/millions.stet samples five million survivors.

@@ -16,6 +16,16 @@ pub fn removing_undoes_adding(edit sketch: Sketch, update: Update) {
   proof survivors.totals_decide_equality(sketch, old sketch)
 }
 
+pub fn a_count_left_out_is_one(edit sketch: Sketch, added: Int, removed: Int) {
+  claim sketch == old sketch
+
+  sketch.add(added)
+  sketch.remove(added, 1)
+  sketch.remove(removed)
+  sketch.add(removed, 1)
+  proof survivors.totals_decide_equality(sketch, old sketch)
+}
+
 pub fn order_never_matters(start: Sketch, updates: [Update], shuffled: [Update]) -> Bool {
   proved require is_permutation(updates, shuffled)
   claim result

@@ -24,6 +24,9 @@ fn sketch_of(updates: [Update], seed: Int, capacity: Capacity = 3) -> Sketch {
 expect seeded(1).is_empty() and seeded(1).draw() is none and seeded(1).sample(3) == []
 expect with_keys(seeded(1), 100).sample(0) == []
 
+// With another default, new sketches would refuse to merge with those that were saved.
+expect Sketch.new(pinned_seed).capacity == 16
+
 test "the one survivor of many keys is drawn" {
   var sketch = with_keys(seeded(1), 5000)
   sketch.add(1234, 6)
@@ -90,6 +93,9 @@ test "if the capacities differ too, the refusal names the seeds" {
   expect sketch.subtract(other) fails :different_seeds
   expect sketch.differences(other) fails :different_seeds
 }
+
+expect "{Mismatch.different_seeds}" == "the sketches were built from different seeds"
+expect "{Mismatch.different_capacities}" == "the sketches have different capacities"
 
 test "a seed of the wrong size panics, and so does a capacity below 1" {
   sim.allow_panics(1)
