@@ -67,14 +67,14 @@ where C is the binomial coefficient. Each level passes on about half of the keys
 | 16 | 35 KB | 0.2 µs | 1 in 131,071 | 1 in 851 | often |
 | 32 | 68 KB | 0.3 µs | 1 in 8 billion | 1 in 15 million | 1 in 147 |
 
-These chances are over the seed. They assume that SipHash-1-3 behaves like a random function, that far fewer than 2^63 keys survive, that net counts stay below 2^126 in magnitude, and that the updates depend on neither the seed nor the sketch's earlier answers. So don't drain a large sketch by removing each key that it draws, and don't show its bytes to anyone who may choose keys against it.
+These chances are over the seed. They assume that SipHash-1-3 behaves like a random function, that far fewer than 2^63 keys survive, that net counts stay below 2^126 in magnitude, that any saved bytes were intact, and that the updates depend on neither the seed nor the sketch's earlier answers. So don't drain a large sketch by removing each key that it draws, and don't show its bytes to anyone who may choose keys against it.
 
 With the default capacity and five million survivors, a draw takes about 0.1 ms, `recover()` about 15 ms, and `to_bytes()` gives about 13 KB. Recovery time grows with the square of the capacity, to about 9 s at 512. bench/main.stet measures these, for capacities up to 128.
 
 ## Bytes from outside
-No bytes can make `from_bytes` or a later query panic, but they do choose the capacity, and so the cost. A sketch can take about 1,000 times as much memory as its bytes. So limit their size before you read them, and check `capacity` before you query.
+No bytes can make `from_bytes` or a later query panic, but they do choose the capacity, and so the cost. A sketch can take about 1,000 times as much memory as its bytes, and 4 KB can make one query take 5 s. So limit their size before you read them, and check `capacity` before you query.
 
-The bytes have no checksum or signature. A query treats a level that was altered or moved as crowded, but can't tell if one was emptied or left out, or if the bytes are those of some other sketch.
+**The bytes have no checksum or signature, so damage can give a wrong answer that says it's `:complete`.** Each level is checked by itself. A query treats one that was garbled or moved as crowded, but can't tell if one was emptied, left out or taken from another save with the same seed. An overwrite that's cut short can leave just such a mix of old and new levels. So write them with `io.save`, which replaces a file all at once, or keep a checksum of your own. `from_bytes` and `merge` don't check the sums, so merging passes any damage on.
 
 ## What's proved
 **Updates and merging**
@@ -101,4 +101,4 @@ The laws about several calls are in proved.stet.
 
 **Where the proofs stop:** a wrong list can still match a fingerprint, by chance. The chances above are worked out by hand, and 2^-58 is too small to test. The proofs would also allow every level that isn't empty to count as crowded.
 
-**Only tested:** that solving the sums finds the survivors whenever a level has no more than `capacity`, and so that queries agree with a Map of the counts; that draws are uniform and fail no more often than stated; that damaged bytes give no wrong answer; and that the hashes, the default capacity and the saved layout don't change. test/millions.stet samples five million survivors, and test/full_level.stet recovers a level of 512.
+**Only tested:** that solving the sums finds the survivors whenever a level has no more than `capacity`, and so that queries agree with a Map of the counts; that draws are uniform and fail no more often than stated; that bytes that are cut short, or have one bit or one total changed, give no wrong answer; and that the hashes, the default capacity and the saved layout don't change. test/millions.stet samples five million survivors, and test/full_level.stet recovers a level of 512.

@@ -35,7 +35,8 @@ pub type Sketch { seed: Seed, pub readonly capacity: Capacity, levels: List<Leve
 // Sketches with the same seed, capacity and net counts are equal, whatever their histories.
 pub Sketch is Equal
 
-// The survivors that could be recovered, in random order. If they're partial, more keys survive.
+// The survivors that could be recovered, in random order. If they're partial, more keys survive,
+// or the sketch was read from damaged bytes.
 pub type Recovery = complete(List<Survivor>) | partial(List<Survivor>)
 
 // Returns the survivors that were found, for a caller that only wants examples.
@@ -45,7 +46,7 @@ pub fn Recovery.survivors(self) -> [Survivor] {
   }
 }
 
-// A query needed a level that has more survivors than the sketch's capacity.
+// A query needed a level that has more survivors than the sketch's capacity, or is damaged.
 pub data Crowded {}
 
 pub Crowded is Shown {
@@ -305,7 +306,8 @@ internal fn level_of(seed: Seed, key: Int) -> Int {
 // bytes.
 data Saved is Bytes { seed: Seed, levels: List<Level> }
 
-// Returns the sketch in a form that can be saved or sent. It includes the seed.
+// Returns the sketch in a form that can be saved or sent. It includes the seed. It has no checksum,
+// so save it with `io.save`, since a mix of two saves can read as a valid sketch.
 pub fn Sketch.to_bytes(self) -> List<u8> {
   last_used = @levels.find_last_where(level => not level.is_empty()) else 0
   bytes.encode(Saved { seed: @seed, levels: @levels[..last_used + 1] })

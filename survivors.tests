@@ -257,7 +257,7 @@ test "a sketch reads back from its bytes" (seed: Int, updates: List<Update>) {
   expect Sketch.from_bytes(sketch.to_bytes()) == sketch
 }
 
-test "damaged bytes never give a wrong answer" {
+test "bytes that are cut short, or have one bit changed, give no wrong answer" {
   updates = List.filled_by(2, key => Update { key, count: -5 })
   var encoded = sketch_of(updates, 1, 2).to_bytes()
   at = each(0..encoded.size)
