@@ -368,3 +368,26 @@ test "a saved level that's in the wrong place counts as crowded" {
   expect damaged.recover() == :partial(kept.map(key => Survivor { key, count: 1 }))
   expect damaged.draw() fails Crowded {}
 }
+
+// A large sketch, and the same one without a key of its densest level and a key of a sparse one.
+fn before_and_after_two_removals() -> (Sketch, Sketch) {
+  first = with_keys(Sketch.new(pinned_seed), 100_000)
+  var second = copy first
+  second.remove(0)
+  second.remove(785)
+  (first, second)
+}
+
+// What a file holds if a write over it stops after `at` bytes.
+fn mixed(start: [u8], rest: [u8], at: Size) -> List<u8> {
+  concat([start.first_items(at), rest[min(at, rest.size)..]])
+}
+
+test "a save that's only partly written over another is refused" {
+  (first, second) = before_and_after_two_removals()
+  expect Sketch.from_bytes(first.to_bytes()) == first
+  expect Sketch.from_bytes(second.to_bytes()) == second
+  expect second.differences(first)
+    == :complete([Survivor { key: 785, count: -1 }, Survivor { key: 0, count: -1 }])
+  expect Sketch.from_bytes(mixed(second.to_bytes(), first.to_bytes(), 4096)) fails Malformed {}
+}
