@@ -391,3 +391,106 @@ test "a save that's only partly written over another is refused" {
     == :complete([Survivor { key: 785, count: -1 }, Survivor { key: 0, count: -1 }])
   expect Sketch.from_bytes(mixed(second.to_bytes(), first.to_bytes(), 4096)) fails Malformed {}
 }
+
+// What the releases before the checksum wrote. It shares no code with `to_bytes`.
+fn old_bytes(sketch: Sketch) -> List<u8> {
+  var kept = sketch.levels.map(level => UncheckedLevel {
+    sums: level.sums.map(sum => i128(sum)),
+    fingerprint: level.fingerprint,
+  })
+
+  while kept.size > 1 and sketch.levels[kept.size - 1].is_empty() { _ = kept.pop() }
+  bytes.encode(Unchecked { seed: sketch.seed, levels: kept })
+}
+
+fn expect_refused_unless_whole(encoded: [u8], saves: [List<u8>]) {
+  if not saves.any(save => save == encoded) { expect Sketch.from_bytes(encoded) fails Malformed {} }
+}
+
+type Damage =
+  | changed(u8)
+  | zeroed
+  | left_out
+  | added(List<u8>)
+  | repeated
+  | cut_short
+  | from_another
+
+fn damaged(save: [u8], another: [u8], damage: Damage) -> List<u8> {
+  from = Sim.below(save.size + 1)
+  to = from + Sim.below(save.size - from + 1)
+  (before, part, after) = (save[..from], save[from..to], save[to..])
+  match damage {
+    :changed(bits) => concat([before, part.map(byte => byte ^ bits), after])
+    :zeroed => concat([before, List.filled(part.size, u8(0)), after])
+    :left_out => concat([before, after])
+    :added(extra) => concat([before, extra, part, after])
+    :repeated => concat([before, part, part, after])
+    :cut_short => copy before
+    :from_another => mixed(mixed(save, another, from), save, to)
+  }
+}
+
+test "a save is refused after any damage" (
+  seed: Int,
+  common: List<Update>,
+  later: List<Update>,
+  damages: List<Damage>,
+) {
+  save = sketch_of(common + later, seed).to_bytes()
+  another = sketch_of(common, seed).to_bytes()
+  var encoded = copy save
+  for damage in damages {
+    expect_refused_unless_whole(damaged(save, another, damage), [save, another])
+    encoded = damaged(encoded, another, damage)
+    expect_refused_unless_whole(encoded, [save, another])
+  }
+}
+
+fn expect_every_mix_refused(a: List<u8>, b: List<u8>) {
+  saves: List<List<u8>> = [a, b]
+  for at in 0..=max(a.size, b.size) {
+    expect_refused_unless_whole(mixed(a, b, at), saves)
+    expect_refused_unless_whole(mixed(b, a, at), saves)
+  }
+}
+
+test "every mix of two saves is refused, even if one is old" (
+  seed: Int,
+  common: List<Update>,
+  later: List<Update>,
+) {
+  earlier = sketch_of(common, seed, 1)
+  save = sketch_of(common + later, seed, 1).to_bytes()
+  expect_every_mix_refused(save, each(earlier.to_bytes(), old_bytes(earlier)))
+}
+
+test "every mix of two large saves is refused, even if one is old" {
+  (first, second) = before_and_after_two_removals()
+  expect_every_mix_refused(second.to_bytes(), each(first.to_bytes(), old_bytes(first)))
+}
+
+fn sketch_of_seven(count: Int) -> Sketch {
+  var sketch = Sketch.new(pinned_seed, 1)
+  sketch.add(7, count)
+  sketch
+}
+
+fn with_bit_changed(take encoded: List<u8>, bit: Size) -> List<u8> {
+  encoded[bit / 8] ^= 1 << (bit % 8)
+  encoded
+}
+
+test "a save with any bit changed, cut anywhere or with any byte added is refused" {
+  save = sketch_of_seven(3).to_bytes()
+  for bit in 0..8 * save.size {
+    expect Sketch.from_bytes(with_bit_changed(save, bit)) fails Malformed {}
+  }
+
+  for size in 0..save.size { expect Sketch.from_bytes(save[..size]) fails Malformed {} }
+  for at in 0..=save.size {
+    for byte in 0..256 {
+      expect Sketch.from_bytes(concat([save[..at], [u8(byte)], save[at..]])) fails Malformed {}
+    }
+  }
+}
