@@ -41,7 +41,7 @@ demo/main.stet finds the five mishandled sessions in a million, across three ser
 | `differences(other)` | The same, for the keys whose counts differ, each with this count minus the other's. |
 | `merge(other)`, `subtract(other)` | Adds or removes all of another sketch's updates. |
 | `is_empty()` | Says whether everything has canceled out. |
-| `to_bytes()`, `Sketch.from_bytes(bytes)` | Writes and reads a sketch, with its seed. Reading may fail with `Malformed`. |
+| `to_bytes()`, `Sketch.from_bytes(bytes)` | Writes and reads a sketch, with its seed. Reading fails with `Malformed` if the bytes are damaged. |
 
 `merge`, `subtract` and `differences` fail with a `Mismatch` unless both sketches have the same seed and capacity.
 
@@ -67,14 +67,24 @@ where C is the binomial coefficient. Each level passes on about half of the keys
 | 16 | 35 KB | 0.2 µs | 1 in 131,071 | 1 in 851 | often |
 | 32 | 68 KB | 0.3 µs | 1 in 8 billion | 1 in 15 million | 1 in 147 |
 
-These chances are over the seed. They assume that SipHash-1-3 behaves like a random function, that far fewer than 2^63 keys survive, that net counts stay below 2^126 in magnitude, that any saved bytes were intact, and that the updates depend on neither the seed nor the sketch's earlier answers. So don't drain a large sketch by removing each key that it draws, and don't show its bytes to anyone who may choose keys against it.
+These chances are over the seed. They assume that SipHash-1-3 behaves like a random function, that far fewer than 2^63 keys survive, that net counts stay below 2^126 in magnitude, that any old saves were intact, that no save was forged, and that the updates depend on neither the seed nor the sketch's earlier answers. So don't drain a large sketch by removing each key that it draws, and don't show its bytes to anyone who may choose keys against it.
 
 With the default capacity and five million survivors, a draw takes about 0.1 ms, `recover()` about 15 ms, and `to_bytes()` gives about 13 KB. Recovery time grows with the square of the capacity, to about 9 s at 512. bench/main.stet measures these, for capacities up to 128.
 
+## Saves
+**`from_bytes` refuses a damaged save with `Malformed`, and the chance that damage passes is at most 2^-58.** That covers bytes that are changed, zeroed, left out, added, cut short or mixed with another save's. Each save has a 64-bit SipHash-2-4 checksum, which damage matches once in 2^64 if that hash behaves like a random function. **Deliberate forgery isn't covered,** since anyone can work out the checksum. Equal sketches give equal bytes.
+
+A write that's cut short still loses the save that was there before, unless you use `io.save`, which replaces a file all at once.
+
+### Old saves
+**Upgrade your readers before your writers.** Releases from before the checksum refuse the new saves, which are 9 bytes longer.
+
+**Their saves still read, as the same sketches, but damage to one can give a wrong answer that says it's `:complete`.** Only its layout is checked as it's read, and a query checks each level by itself. It treats one that was garbled or moved as crowded, but can't tell if one was emptied, left out or taken from another old save with the same seed. Merging passes any such damage on, and so does saving the sketch again.
+
+A damaged new save doesn't pass as an old one, even if it was being written over one. No old save starts with its first byte or ends with its last 17, and its levels are inverted so that a stretch of them doesn't fit into an old save. But if a write lands only a few bytes, inside an old save's numbers or seed, what's left is a damaged old save, with the limits above.
+
 ## Bytes from outside
 No bytes can make `from_bytes` or a later query panic, but they do choose the capacity, and so the cost. A sketch can take about 1,000 times as much memory as its bytes, and 4 KB can make one query take 5 s. So limit their size before you read them, and check `capacity` before you query.
-
-**The bytes have no checksum or signature, so damage can give a wrong answer that says it's `:complete`.** Each level is checked by itself. A query treats one that was garbled or moved as crowded, but can't tell if one was emptied, left out or taken from another save with the same seed. An overwrite that's cut short can leave just such a mix of old and new levels. So write them with `io.save`, which replaces a file all at once, or keep a checksum of your own. `from_bytes` and `merge` don't check the sums, so merging passes any damage on.
 
 ## What's proved
 **Updates and merging**
@@ -101,4 +111,4 @@ The laws about several calls are in proved.stet.
 
 **Where the proofs stop:** a wrong list can still match a fingerprint, by chance. The chances above are worked out by hand, and 2^-58 is too small to test. The proofs would also allow every level that isn't empty to count as crowded.
 
-**Only tested:** that solving the sums finds the survivors whenever a level has no more than `capacity`, and so that queries agree with a Map of the counts; that draws are uniform and fail no more often than stated; that bytes that are cut short, or have one bit or one total changed, give no wrong answer; and that the hashes, the default capacity and the saved layout don't change. test/millions.stet samples five million survivors, and test/full_level.stet recovers a level of 512.
+**Only tested:** that solving the sums finds the survivors whenever a level has no more than `capacity`, and so that queries agree with a Map of the counts; that draws are uniform and fail no more often than stated; that damaged saves are refused, and don't pass as old ones; that old saves read, and give no wrong answer if they're cut short or have one bit or one total changed; and that the hashes, the default capacity and the saved layout don't change. test/millions.stet samples five million survivors, and test/full_level.stet recovers a level of 512.

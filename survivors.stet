@@ -17,13 +17,14 @@ part proofs/survivors
 
 import bytes { Bytes }
 import ./algebra/field
+import ./envelope
 import ./hashes { Seed }
 import ./level as levels { Level, are_ranked_survivors, fingerprint_slot }
 
 pub type Survivor = levels.Survivor
 pub type Capacity = levels.Capacity
 
-pub const seed_size = 16
+pub const seed_size = hashes.seed_size
 pub const default_capacity = 16
 
 internal const level_count = 64
@@ -65,7 +66,7 @@ pub Mismatch is Shown {
   }
 }
 
-// Some bytes weren't written by `to_bytes`.
+// Some bytes weren't written by `to_bytes`, or have been damaged since.
 pub data Malformed {}
 
 pub Malformed is Shown {
@@ -306,22 +307,31 @@ internal fn level_of(seed: Seed, key: Int) -> Int {
 // bytes.
 data Saved is Bytes { seed: Seed, levels: List<Level> }
 
-// Returns the sketch in a form that can be saved or sent. It includes the seed. It has no checksum,
-// so save it with `io.save`, since a mix of two saves can read as a valid sketch.
+// Returns the sketch in a form that can be saved or sent. It includes the seed and a checksum.
 pub fn Sketch.to_bytes(self) -> List<u8> {
   last_used = @levels.find_last_where(level => not level.is_empty()) else 0
-  bytes.encode(Saved { seed: @seed, levels: @levels[..last_used + 1] })
+  envelope.seal(bytes.encode(Saved { seed: @seed, levels: @levels[..last_used + 1] }))
 }
 
-// Reads what `to_bytes` wrote. This checks the layout, and a query checks the sums that it reads.
+// Reads what `to_bytes` wrote, and refuses it if it has been damaged. It also reads the saves of
+// earlier releases, which have no checksum, so that only their layout can be checked.
 pub fn Sketch.from_bytes(encoded: [u8]) -> Sketch fails Malformed {
-  var saved = bytes.try_decode<Saved>(encoded) else fail Malformed {}
+  var saved = decode(encoded) else fail Malformed {}
   if not (1 <= saved.levels.size <= level_count) { fail Malformed {} }
   capacity = Capacity.of(saved.levels[0].sums.size / 2) else fail Malformed {}
   if saved.levels.any(level => level.sums.size != 2 * capacity) { fail Malformed {} }
 
   saved.levels.grow_to(level_count, Level.new(capacity))
   Sketch { seed: saved.seed, capacity, levels: saved.levels }
+}
+
+// An old save is just the contents, with no envelope.
+fn decode(encoded: [u8]) -> Saved? {
+  if envelope.is_marked(encoded) {
+    bytes.try_decode<Saved>(try envelope.open(encoded))
+  } else {
+    bytes.try_decode<Saved>(encoded)
+  }
 }
 
 // The claims are written in terms of these definitions.

@@ -255,11 +255,13 @@ test "a sample fails just when it needs a crowded level, and is never cut short"
 test "a sketch reads back from its bytes" (seed: Int, updates: List<Update>) {
   sketch = sketch_of(updates, seed)
   expect Sketch.from_bytes(sketch.to_bytes()) == sketch
+  expect Sketch.from_bytes(old_bytes(sketch)) == sketch
+  expect sketch.to_bytes().size <= old_bytes(sketch).size + 32
 }
 
-test "bytes that are cut short, or have one bit changed, give no wrong answer" {
+test "old bytes that are cut short, or have one bit changed, give no wrong answer" {
   updates = List.filled_by(2, key => Update { key, count: -5 })
-  var encoded = sketch_of(updates, 1, 2).to_bytes()
+  var encoded = old_bytes(sketch_of(updates, 1, 2))
   at = each(0..encoded.size)
   expect Sketch.from_bytes(encoded[..at]) fails Malformed {}
 
@@ -283,6 +285,7 @@ test "a saved sum that's outside the field is refused" {
   )
   encoded = bytes.encode(Unchecked { seed: [0; seed_size], levels: [level] })
   expect Sketch.from_bytes(encoded) fails Malformed {}
+  expect Sketch.from_bytes(envelope.seal(encoded)) fails Malformed {}
 }
 
 // The same layout as `Saved`, with no limits on the numbers.
@@ -294,6 +297,7 @@ test "saved levels of the wrong number or size are refused" {
   misshapen = sizes.map(size => Level { sums: List.filled(size, 0), fingerprint: 0 })
   encoded = bytes.encode(Saved { seed: [0; seed_size], levels: misshapen })
   expect Sketch.from_bytes(encoded) fails Malformed {}
+  expect Sketch.from_bytes(envelope.seal(encoded)) fails Malformed {}
 }
 
 // Sketches from different releases have to merge, so this pins the hashes as well as the layout.
@@ -301,10 +305,16 @@ test "a sketch's bytes don't change" {
   var sketch = Sketch.new("0123456789abcdef", 1)
   sketch.add(5, 3)
   sketch.remove(-2)
-  expected = "82ad17e9eca202e79bf7fe62621fffffffffffffff7f1ffeffffffffffffff62"
+  expected_old = "82ad17e9eca202e79bf7fe62621fffffffffffffff7f1ffeffffffffffffff62"
     + "1fffffffffffffff7f01621fffffffffffffff7f1fc1410cf7101d248762030f"
     + "62011f62a439f1c1acb20c5030313233343536373839616263646566"
 
+  // This was worked out from the old bytes, with a SipHash-2-4 written in Python.
+  expected = "ff3bc4830c3868f8a47d52e816135dfd186408019d9de00000000000000080e00100"
+    + "0000000000009de00000000000000080fe9de00000000000000080e03ebef308efe2"
+    + "db789dfcf09dfee09d5bc60e3e534df3af30313233343536373839616263646566"
+
+  expect codec.hex(old_bytes(sketch)) == expected_old
   expect codec.hex(sketch.to_bytes()) == expected
 }
 
@@ -416,6 +426,9 @@ type Damage =
   | cut_short
   | from_another
 
+// There are only a few, since each may double the size.
+type Damages = List<Damage> where it.size <= 8
+
 fn damaged(save: [u8], another: [u8], damage: Damage) -> List<u8> {
   from = Sim.below(save.size + 1)
   to = from + Sim.below(save.size - from + 1)
@@ -435,7 +448,7 @@ test "a save is refused after any damage" (
   seed: Int,
   common: List<Update>,
   later: List<Update>,
-  damages: List<Damage>,
+  damages: Damages,
 ) {
   save = sketch_of(common + later, seed).to_bytes()
   another = sketch_of(common, seed).to_bytes()
@@ -470,6 +483,35 @@ test "every mix of two large saves is refused, even if one is old" {
   expect_every_mix_refused(second.to_bytes(), each(first.to_bytes(), old_bytes(first)))
 }
 
+// A disk may write sectors in any order. Levels vary in size, so a sector of the new save may line
+// up with any nearby part of the old one.
+test "an old save with one sector of a new one in it is refused" {
+  (first, second) = before_and_after_two_removals()
+  (old_save, save) = (old_bytes(first), second.to_bytes())
+  for at in 512..old_save.size - 512 by 512 {
+    for from in at - 32..=at + 32 {
+      torn = concat([old_save[..at], save[from..from + 512], old_save[at + 512..]])
+      expect Sketch.from_bytes(torn) fails Malformed {}
+    }
+  }
+}
+
+test "a save that has lost either end, or both, doesn't pass as an old one" {
+  save = sketch_of_seven(3).to_bytes()
+  for from in 0..save.size {
+    for to in from..=save.size { expect_refused_unless_whole(save[from..to], [save]) }
+  }
+}
+
+// The end of the new save then lands on the old one's seed.
+test "every mix with an old save of the same size is refused" {
+  save = Sketch.new(pinned_seed, 2).to_bytes()
+  var earlier = Sketch.new(pinned_seed, 1)
+  earlier.add(0, 24)
+  expect old_bytes(earlier).size == save.size
+  expect_every_mix_refused(save, old_bytes(earlier))
+}
+
 fn sketch_of_seven(count: Int) -> Sketch {
   var sketch = Sketch.new(pinned_seed, 1)
   sketch.add(7, count)
@@ -493,4 +535,16 @@ test "a save with any bit changed, cut anywhere or with any byte added is refuse
       expect Sketch.from_bytes(concat([save[..at], [u8(byte)], save[at..]])) fails Malformed {}
     }
   }
+}
+
+test "a save from before the checksum reads, is saved anew, and merges" {
+  hex = "82ad17e9eca302e79bf7fe620000006200000062031562011f1404ae18e597f708"
+    + "5030313233343536373839616263646566"
+
+  var sketch = Sketch.from_bytes(codec.from_hex(hex) else panic("it's hex"))
+  expect sketch == sketch_of_seven(3)
+  expect sketch.to_bytes() == sketch_of_seven(3).to_bytes()
+
+  sketch.merge(sketch_of_seven(-2))
+  expect sketch.recover() == :complete([Survivor { key: 7, count: 1 }])
 }
