@@ -3,7 +3,6 @@
 ## Open questions
 - The spec doesn't say whether a key that was removed more often than it was added survives. Here it does, with a negative count, since that's how a difference between two streams shows up.
 - The spec doesn't say how large a net count may be. A sketch of a fixed size can't hold every integer, so counts are kept modulo 2^127 - 1, and are exact while their magnitude is below 2^126. Passing that takes 2^63 of the largest updates, or doubling a sketch 63 times by merging. The count then wraps around with no warning, and its fingerprint still checks. Refusing that would take a record of the sketch's history, which rule 1 forbids.
-- Should `from_bytes` limit the capacity? The spec gives no limit, and it has none, so 1 MB of outside bytes can take 1 GB of memory, and a query's time grows with the square of their size. It could take a largest capacity as an argument, but a default that protects callers would refuse valid sketches that read today. So that's left to the caller too.
 
 ## Rules that must always hold
 1. Adding a key and then removing it leaves my sketch exactly as it was.
@@ -14,9 +13,12 @@
 6. Sketches built from different randomness refuse to merge, and a refusal changes nothing.
 7. A save that I make reads back as exactly the sketch that I saved, or is refused.
 8. The sketches that I saved before there was a checksum still read, and still merge with new ones.
+9. If I name a largest capacity, I never get a sketch above it.
 
 ## Other rules
 - A seed that isn't 16 bytes, or a capacity below 1, is the caller's mistake, and panics.
+- A largest capacity below 1 isn't a mistake: every valid save is `TooLarge` for it.
+- Bytes that don't make a sketch are `Malformed` whatever the limit, even if they're old.
 - If both the seeds and the capacities differ, the refusal names the seeds.
 - A level that's found to be damaged counts as crowded, so `Crowded` and `:partial` can also mean damage, however few keys survive.
 - The hashes and the default capacity stay the same between releases, and every saved layout still reads, so that old sketches still merge with new ones.

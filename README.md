@@ -42,6 +42,7 @@ demo/main.stet finds the five mishandled sessions in a million, across three ser
 | `merge(other)`, `subtract(other)` | Adds or removes all of another sketch's updates. |
 | `is_empty()` | Says whether everything has canceled out. |
 | `to_bytes()`, `Sketch.from_bytes(bytes)` | Writes and reads a sketch, with its seed. Reading fails with `Malformed` if the bytes are damaged. |
+| `Sketch.from_bytes_up_to(bytes, max_capacity)` | Reads a sketch in the same way, but fails with `TooLarge` if its capacity is above the limit. |
 
 `merge`, `subtract` and `differences` fail with a `Mismatch` unless both sketches have the same seed and capacity.
 
@@ -84,7 +85,13 @@ A write that's cut short still loses the save that was there before, unless you 
 A damaged new save doesn't pass as an old one, even if it was being written over one. No old save starts with its first byte or ends with its last 17, and its levels are inverted so that a stretch of them doesn't fit into an old save. But if a write lands only a few bytes, inside an old save's numbers or seed, what's left is a damaged old save, with the limits above.
 
 ## Bytes from outside
-No bytes can make `from_bytes` or a later query panic, but they do choose the capacity, and so the cost. A sketch can take about 1,000 times as much memory as its bytes, and 4 KB can make one query take 5 s. So limit their size before you read them, and check `capacity` before you query.
+No bytes can make `from_bytes` or a later query panic, but they do choose the capacity, and so the cost. A sketch can take about 1,000 times as much memory as its bytes, and 4 KB can make one query take 5 s. `from_bytes` reads every capacity, so read outside bytes with a limit:
+
+```stet
+theirs = Sketch.from_bytes_up_to(message, ours.capacity)
+```
+
+A valid save above the limit, old or new, fails with `TooLarge`, which has its `capacity`. The sketch is never built, so the refusal takes at most a few tens of times as much memory as the bytes: about 4 MB for the 200 KB save of an empty sketch of capacity 100,000. You still have to limit how many bytes you accept. A damaged new save is `Malformed`, whatever the limit.
 
 ## What's proved
 **Updates and merging**
@@ -111,4 +118,4 @@ The laws about several calls are in proved.stet.
 
 **Where the proofs stop:** a wrong list can still match a fingerprint, by chance. The chances above are worked out by hand, and 2^-58 is too small to test. The proofs would also allow every level that isn't empty to count as crowded.
 
-**Only tested:** that solving the sums finds the survivors whenever a level has no more than `capacity`, and so that queries agree with a Map of the counts; that draws are uniform and fail no more often than stated; that damaged saves are refused, and don't pass as old ones; that old saves read, and give no wrong answer if they're cut short or have one bit or one total changed; and that the hashes, the default capacity and the saved layout don't change. test/millions.stet samples five million survivors, and test/full_level.stet recovers a level of 512.
+**Only tested:** that solving the sums finds the survivors whenever a level has no more than `capacity`, and so that queries agree with a Map of the counts; that draws are uniform and fail no more often than stated; that damaged saves are refused, and don't pass as old ones; that old saves read, and give no wrong answer if they're cut short or have one bit or one total changed; and that the hashes, the default capacity and the saved layout don't change. test/millions.stet samples five million survivors, test/full_level.stet recovers a level of 512, and test/too_large.stet refuses a capacity of 100,000 in under 20 MB.

@@ -73,6 +73,15 @@ pub Malformed is Shown {
   fn text(self) -> Text { "the bytes aren't a sketch" }
 }
 
+// Some bytes hold a sketch whose capacity is above the largest that the caller will read.
+pub data TooLarge { capacity: Capacity, max_capacity: Int }
+
+pub TooLarge is Shown {
+  fn text(self) -> Text {
+    "the sketch's capacity of {@capacity} is above the limit of {@max_capacity}"
+  }
+}
+
 // Returns an empty sketch. The seed is 16 random bytes, and the updates mustn't depend on it.
 // Memory and the time that an update takes both grow in proportion to the capacity.
 pub fn Sketch.new(seed: [u8], capacity: Capacity = default_capacity) -> Sketch {
@@ -316,10 +325,35 @@ pub fn Sketch.to_bytes(self) -> List<u8> {
 // Reads what `to_bytes` wrote, and refuses it if it has been damaged. It also reads the saves of
 // earlier releases, which have no checksum, so that only their layout can be checked.
 pub fn Sketch.from_bytes(encoded: [u8]) -> Sketch fails Malformed {
-  var saved = decode(encoded) else fail Malformed {}
+  (saved, capacity) = read_saved(encoded)
+  restore(saved, capacity)
+}
+
+// Like `from_bytes`, but refuses a capacity above the limit before it builds the sketch, which can
+// take far more memory than its bytes. Use it for bytes from outside.
+pub fn Sketch.from_bytes_up_to(encoded: [u8], max_capacity: Int) -> Sketch
+    fails Malformed | TooLarge {
+  claim if succeeds { result.capacity <= max_capacity }
+
+  (saved, capacity) = read_saved(encoded)
+  if capacity > max_capacity { fail TooLarge { capacity, max_capacity } }
+  restore(saved, capacity)
+}
+
+// Returns what was saved and its capacity, if they make a sketch. This takes memory in proportion
+// to the bytes.
+fn read_saved(encoded: [u8]) -> (Saved, Capacity) fails Malformed {
+  saved = decode(encoded) else fail Malformed {}
   if not (1 <= saved.levels.size <= level_count) { fail Malformed {} }
   capacity = Capacity.of(saved.levels[0].sums.size / 2) else fail Malformed {}
   if saved.levels.any(level => level.sums.size != 2 * capacity) { fail Malformed {} }
+  (saved, capacity)
+}
+
+// Puts back the empty levels that were left out.
+fn restore(take saved: Saved, capacity: Capacity) -> Sketch {
+  proved require saved.levels.size <= level_count
+  proved require every level in saved.levels { level.sums.size == 2 * capacity }
 
   saved.levels.grow_to(level_count, Level.new(capacity))
   Sketch { seed: saved.seed, capacity, levels: saved.levels }

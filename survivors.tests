@@ -298,6 +298,7 @@ test "saved levels of the wrong number or size are refused" {
   encoded = bytes.encode(Saved { seed: [0; seed_size], levels: misshapen })
   expect Sketch.from_bytes(encoded) fails Malformed {}
   expect Sketch.from_bytes(envelope.seal(encoded)) fails Malformed {}
+  expect Sketch.from_bytes_up_to(encoded, 1) fails Malformed {}
 }
 
 // Sketches from different releases have to merge, so this pins the hashes as well as the layout.
@@ -548,3 +549,32 @@ test "a save from before the checksum reads, is saved anew, and merges" {
   sketch.merge(sketch_of_seven(-2))
   expect sketch.recover() == :complete([Survivor { key: 7, count: 1 }])
 }
+
+test "a save reads up to the limit, and is too large above it" {
+  sketch = with_keys(Sketch.new(pinned_seed, 17), 5)
+  save = each(sketch.to_bytes(), old_bytes(sketch))
+  expect Sketch.from_bytes(save) == sketch
+  for limit in [17, 18, Int.max_value()] { expect Sketch.from_bytes_up_to(save, limit) == sketch }
+  for limit in [16, 0, Int.min_value()] {
+    expect Sketch.from_bytes_up_to(save, limit) fails TooLarge { capacity: 17, max_capacity: limit }
+  }
+}
+
+expect "{TooLarge { capacity: 17, max_capacity: 16 }}"
+  == "the sketch's capacity of 17 is above the limit of 16"
+
+test "a damaged save is malformed, whatever the limit" {
+  save = with_keys(Sketch.new(pinned_seed, 17), 5).to_bytes()
+  for bit in 0..8 * save.size {
+    encoded = with_bit_changed(save, bit)
+    expect Sketch.from_bytes(encoded) fails Malformed {}
+    for limit in 16..=18 {
+      expect Sketch.from_bytes_up_to(encoded, limit) fails Malformed {}
+    }
+  }
+}
+
+// This wouldn't compile if `from_bytes` had another way to fail, and nor would such callers.
+fn read_with_no_limit(encoded: [u8]) -> Sketch fails Malformed { Sketch.from_bytes(encoded) }
+
+expect read_with_no_limit([]) fails Malformed {}
