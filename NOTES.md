@@ -1,8 +1,7 @@
 # Notes
 
 ## Open questions
-- The spec doesn't say whether a key that was removed more often than it was added survives. Here it does, with a negative count, since that's how a difference between two streams shows up.
-- The spec doesn't say how large a net count may be. A sketch of a fixed size can't hold every integer, so counts are kept modulo 2^127 - 1, and are exact while their magnitude is below 2^126. Passing that takes 2^63 of the largest updates, or doubling a sketch 63 times by merging. The count then wraps around with no warning, and its fingerprint still checks. Refusing that would take a record of the sketch's history, which rule 1 forbids.
+None.
 
 ## Rules that must always hold
 1. Adding a key and then removing it leaves my sketch exactly as it was.
@@ -16,6 +15,8 @@
 9. If I name a largest capacity, I never get a sketch above it.
 
 ## Other rules
+- A key that was removed more often than it was added survives, with a negative count. That's how a difference between two streams shows up.
+- Counts are exact while their magnitude is below 2^126. Beyond that they wrap around, modulo 2^127 - 1, with no warning. That's a stated limit on rule 3, since refusing would take a record of the sketch's history, which rule 1 forbids.
 - A seed that isn't 16 bytes, or a capacity below 1, is the caller's mistake, and panics.
 - A largest capacity below 1 isn't a mistake: every valid save is `TooLarge` for it.
 - Bytes that don't make a sketch are `Malformed` whatever the limit, even if they're old.

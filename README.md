@@ -27,7 +27,7 @@ fn main() {
 }
 ```
 
-A key is any Int. It *survives* while its net count isn't 0, even if that count is negative. A `Survivor` has the `key` and its net `count`, which is an i128, and is exact while its magnitude is below 2^126.
+A key is any Int. It *survives* while its net count isn't 0, even if that count is negative. A `Survivor` has the `key` and its net `count`, which is an i128, and is exact while its magnitude is below 2^126. Beyond that it wraps around, with no warning.
 
 demo/main.stet finds the five mishandled sessions in a million, across three servers. Build it with `stet build demo/main.stet -o tmp/demo`, and run `tmp/demo`.
 

@@ -43,6 +43,17 @@ test "a net count may be negative, or too large for an Int" {
   expect sketch.draw() == Survivor { key: -9, count: -3 * i128(count) }
 }
 
+test "a count is exact below 2^126, and wraps from there" {
+  sign = each(1, -1)
+  var sketch = sketch_of([Update { key: 9, count: sign }], 1)
+  for _ in 0..126 { sketch.merge(copy sketch) }
+  largest: i128 = (1 << 126) - 1
+  expect sketch.draw() == Survivor { key: 9, count: -sign * largest }
+
+  sketch.remove(9, sign)
+  expect sketch.draw() == Survivor { key: 9, count: sign * largest }
+}
+
 test "removing what was added restores it" (seed: Int, kept: List<Update>, undone: List<Update>) {
   var sketch = sketch_of(undone + kept, seed)
   for update in undone { sketch.remove(update.key, update.count) }
