@@ -108,8 +108,12 @@ A valid save above the limit, old or new, fails with `TooLarge`, which has its `
 - Every count that comes back is below 2^126 in magnitude, so -1 is never given as 2^127 - 2, which has the same fingerprint.
 - The updates that two streams share have no effect on their `differences`. If you merge in a second sketch, the `differences` from before are exactly what that sketch's `recover` gives.
 
+**Saves**
+- Every sketch reads back from its bytes, and from the old layout too. Equal sketches give equal bytes.
+- Bytes that start with a new save's first byte are only read if their checksum matches.
+- `from_bytes_up_to` never gives a sketch above the limit. It fails with `TooLarge` exactly when `from_bytes` would give one, and otherwise answers just as `from_bytes` does.
+
 **Any input**
-- Every sketch reads back from its bytes.
 - No call panics or runs forever, whatever bytes the sketch was read from, as long as `Sketch.new` gets 16 bytes and a capacity of at least 1, and `sample` a size that isn't negative. This doesn't limit a call's time, or rule out running out of memory.
 
 The laws about several calls are in proved.stet.
@@ -118,4 +122,4 @@ The laws about several calls are in proved.stet.
 
 **Where the proofs stop:** a wrong list can still match a fingerprint, by chance. The chances above are worked out by hand, and 2^-58 is too small to test. The proofs would also allow every level that isn't empty to count as crowded.
 
-**Only tested:** that solving the sums finds the survivors whenever a level has no more than `capacity`, and so that queries agree with a Map of the counts; that draws are uniform and fail no more often than stated; that damaged saves are refused, and don't pass as old ones; that old saves read, and give no wrong answer if they're cut short or have one bit or one total changed; and that the hashes, the default capacity and the saved layout don't change. test/millions.stet samples five million survivors, test/full_level.stet recovers a level of 512, and test/too_large.stet refuses a capacity of 100,000 in under 20 MB.
+**Only tested:** that solving the sums finds the survivors whenever a level has no more than `capacity`, and so that queries agree with a Map of the counts; that draws are uniform and fail no more often than stated; that damage makes the checksum differ, and doesn't let a new save pass as an old one; that the old layout is what earlier releases wrote; that old saves give no wrong answer if they're cut short or have one bit or one total changed; and that the hashes, the default capacity and the saved layouts don't change. test/millions.stet samples five million survivors, test/full_level.stet recovers a level of 512, and test/too_large.stet refuses a capacity of 100,000 in under 20 MB.

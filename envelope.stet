@@ -11,11 +11,16 @@ const mark: u8 = 0xff
 const header_size = 9
 
 pub fn seal(contents: [u8]) -> List<u8> {
+  claim result.size == contents.size + 9
+
   concat([header_for(contents), toggle_disguise(contents)])
 }
 
 // Returns what was sealed, or none if the envelope is damaged.
 pub fn open(sealed: [u8]) -> List<u8>? {
+  // No byte escapes the check: they all have to be just what `seal` would write.
+  claim if result is some(contents) { seal(contents) == sealed }
+
   if sealed.size < header_size { return none }
   contents = toggle_disguise(sealed[header_size..])
   if sealed[..header_size] == header_for(contents) { contents } else { none }

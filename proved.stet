@@ -4,7 +4,9 @@
 import ./algebra/field
 import ./hashes { Seed }
 import ./level { fingerprint_slot }
-import ./survivors { Capacity, Recovery, Sketch, Survivor, level_count, level_of }
+import ./survivors {
+  Capacity, Malformed, Recovery, Sketch, Survivor, TooLarge, level_count, level_of,
+}
 
 pub data Update { key: Int, count: Int }
 
@@ -144,6 +146,36 @@ pub fn saved_bytes_read_back(sketch: Sketch) -> Bool {
   claim succeeds and result
 
   Sketch.from_bytes(sketch.to_bytes()) == sketch
+}
+
+pub fn old_saves_read_back(sketch: Sketch) -> Bool {
+  claim succeeds and result
+
+  Sketch.from_bytes(sketch.bare_bytes()) == sketch
+}
+
+pub fn equal_sketches_have_equal_bytes(a: Sketch, b: Sketch) -> Bool {
+  proved require a == b
+  claim result
+
+  a.to_bytes() == b.to_bytes()
+}
+
+// A limit only ever turns a sketch that's above it into `TooLarge`.
+pub fn a_limit_changes_nothing_else(encoded: [u8], max_capacity: Int) -> Bool {
+  claim result
+
+  unlimited: Sketch? = Sketch.from_bytes(encoded) catch _ { none }
+  limited = Sketch.from_bytes_up_to(encoded, max_capacity) catch e {
+    return match e {
+      Malformed(_) => unlimited is none
+      TooLarge(refusal) => unlimited is some(sketch)
+        and sketch.capacity > max_capacity
+        and refusal == TooLarge { capacity: sketch.capacity, max_capacity }
+    }
+  }
+
+  unlimited == limited
 }
 
 fn after_updates(start: Sketch, updates: [Update]) -> Sketch {

@@ -318,13 +318,23 @@ data Saved is Bytes { seed: Seed, levels: List<Level> }
 
 // Returns the sketch in a form that can be saved or sent. It includes the seed and a checksum.
 pub fn Sketch.to_bytes(self) -> List<u8> {
+  claim envelope.is_marked(result)
+
+  envelope.seal(@bare_bytes())
+}
+
+// What goes in the envelope, which is all that earlier releases wrote.
+internal fn Sketch.bare_bytes(self) -> List<u8> {
   last_used = @levels.find_last_where(level => not level.is_empty()) else 0
-  envelope.seal(bytes.encode(Saved { seed: @seed, levels: @levels[..last_used + 1] }))
+  bytes.encode(Saved { seed: @seed, levels: @levels[..last_used + 1] })
 }
 
 // Reads what `to_bytes` wrote, and refuses it if it has been damaged. It also reads the saves of
 // earlier releases, which have no checksum, so that only their layout can be checked.
 pub fn Sketch.from_bytes(encoded: [u8]) -> Sketch fails Malformed {
+  // Bytes that start like a new save are never read without their checksum.
+  claim if succeeds and envelope.is_marked(encoded) { envelope.open(encoded) is not none }
+
   (saved, capacity) = read_saved(encoded)
   restore(saved, capacity)
 }
