@@ -13,13 +13,18 @@ None.
 7. A save that I make reads back as exactly the sketch that I saved, or is refused.
 8. The sketches that I saved before there was a checksum still read, and still merge with new ones.
 9. If I name a largest capacity, I never get a sketch above it.
+10. A shrunk sketch is exactly the sketch that I'd have had if I had used that capacity from the start.
+11. An estimate is never passed off as an exact count, and the chance that its range misses is stated.
 
 ## Other rules
 - A key that was removed more often than it was added survives, with a negative count. That's how a difference between two streams shows up.
 - Counts are exact while their magnitude is below 2^126. Beyond that they wrap around, modulo 2^127 - 1, with no warning. That's a stated limit on rule 3, since refusing would take a record of the sketch's history, which rule 1 forbids.
-- A seed that isn't 16 bytes, or a capacity below 1, is the caller's mistake, and panics.
+- A seed that isn't 16 bytes, or a capacity below 1, is the caller's mistake, and panics. That goes for shrinking to a capacity below 1 too.
+- Shrinking to more than a sketch's own capacity is a failure and never a panic, however large the number, so any advice can be passed straight in.
+- Sketches with the same seed are compared at the smaller of their capacities. Merging and subtracting keep this sketch's capacity, and refuse another whose capacity is smaller.
 - A largest capacity below 1 isn't a mistake: every valid save is `TooLarge` for it.
 - Bytes that don't make a sketch are `Malformed` whatever the limit, even if they're old.
 - If both the seeds and the capacities differ, the refusal names the seeds.
-- A level that's found to be damaged counts as crowded, so `Crowded` and `:partial` can also mean damage, however few keys survive.
+- A level that's found to be damaged counts as crowded, so `Crowded`, `:partial` and an estimate can also mean damage, however few keys survive. Such an estimate may be far too high.
+- An estimate's numbers stop at the largest Int. Only damaged or forged bytes, or a stream that the chances don't cover, get that far.
 - The hashes and the default capacity stay the same between releases, and every saved layout still reads, so that old sketches still merge with new ones.
