@@ -40,6 +40,7 @@ demo/main.stet finds the five mishandled sessions in a million, across three ser
 | `recover()` | Returns `:complete(all)` or `:partial(examples)`. Call `survivors()` on either for the list. |
 | `differences(other)` | The same, for the keys whose counts differ, each with this count minus the other's. |
 | `merge(other)`, `subtract(other)` | Adds or removes all of another sketch's updates. |
+| `shrunk(capacity)` | Returns a copy at a capacity from 1 up to its own, and fails with `CannotGrow` above that. It's just the sketch that you'd have had at that capacity. |
 | `is_empty()` | Says whether everything has canceled out. |
 | `to_bytes()`, `Sketch.from_bytes(bytes)` | Writes and reads a sketch, with its seed. Reading fails with `Malformed` if the bytes are damaged. |
 | `Sketch.from_bytes_up_to(bytes, max_capacity)` | Reads a sketch in the same way, but fails with `TooLarge` if its capacity is above the limit. |

@@ -22,6 +22,15 @@ pub fn Level.new(capacity: Capacity) -> Level {
   Level { sums: List<Element>.filled(2 * capacity, 0), fingerprint: 0 }
 }
 
+// No sum depends on how many are kept, so a smaller level just has fewer.
+pub fn Level.shrunk(self, capacity: Capacity) -> Level {
+  require 2 * capacity <= @sums.size
+  claim result.sums.size == 2 * capacity
+  claim every slot in fingerprint_slot..2 * capacity { result.total(slot) == @total(slot) }
+
+  Level { sums: @sums[..2 * capacity], fingerprint: @fingerprint }
+}
+
 pub fn Level.is_empty(self) -> Bool {
   claim result == every slot in fingerprint_slot..@sums.size { @total(slot) == 0 }
 

@@ -82,6 +82,15 @@ pub TooLarge is Shown {
   }
 }
 
+// A sketch was asked to shrink to more than its own capacity.
+pub data CannotGrow { capacity: Capacity, requested: Int }
+
+pub CannotGrow is Shown {
+  fn text(self) -> Text {
+    "a sketch of capacity {@capacity} can't grow to {@requested}"
+  }
+}
+
 // Returns an empty sketch. The seed is 16 random bytes, and the updates mustn't depend on it.
 // Memory and the time that an update takes both grow in proportion to the capacity.
 pub fn Sketch.new(seed: [u8], capacity: Capacity = default_capacity) -> Sketch {
@@ -118,6 +127,16 @@ pub fn Sketch.remove(edit self, key: Int, count: Int = 1) {
   }
 
   @levels[level_of(@seed, key)].add(@seed, key, -i128(count))
+}
+
+// Returns the sketch that the same updates would have made at a capacity from 1 up to this one's.
+pub fn Sketch.shrunk(self, capacity: Int) -> Sketch fails CannotGrow {
+  require capacity >= 1
+  claim fails == (capacity > @capacity)
+  claim if succeeds { result.capacity == capacity and result.is_part_of(self) }
+
+  if capacity > @capacity { fail CannotGrow { capacity: @capacity, requested: capacity } }
+  Sketch { seed: @seed, capacity, levels: @levels.map(level => level.shrunk(capacity)) }
 }
 
 // Adds all of the other sketch's updates to this one.
@@ -382,6 +401,13 @@ fn decode(encoded: [u8]) -> Saved? {
 
 internal spec fn Sketch.matches(self, other: Sketch) -> Bool {
   @seed == other.seed and @capacity == other.capacity
+}
+
+// Whether the other sketch has all of this one's totals, and perhaps more.
+internal spec fn Sketch.is_part_of(self, other: Sketch) -> Bool {
+  @seed == other.seed and @capacity <= other.capacity and every at in 0..level_count {
+    every slot in fingerprint_slot..2 * @capacity { @total(at, slot) == other.total(at, slot) }
+  }
 }
 
 internal spec fn Sketch.total(self, at: Int, slot: Int) -> Int {

@@ -589,3 +589,46 @@ test "a damaged save is malformed, whatever the limit" {
 fn read_with_no_limit(encoded: [u8]) -> Sketch fails Malformed { Sketch.from_bytes(encoded) }
 
 expect read_with_no_limit([]) fails Malformed {}
+
+fn with_ten_keys_overdrawn(capacity: Capacity) -> Sketch {
+  var sketch = with_keys(Sketch.new(pinned_seed, capacity), 1000)
+  for key in 0..10 {
+    for _ in 0..3 { sketch.remove(key) }
+  }
+
+  sketch
+}
+
+test "a shrunk sketch is the one that its capacity would have given" {
+  built = with_ten_keys_overdrawn(64)
+  original = each(built, Sketch.from_bytes(old_bytes(built)))
+  for capacity in [64, 16, 1] {
+    expected = with_ten_keys_overdrawn(capacity)
+    expect original.shrunk(capacity) == expected
+    expect original.shrunk(capacity).to_bytes() == expected.to_bytes()
+  }
+
+  for requested in [65, Int.max_value()] {
+    expect original.shrunk(requested) fails CannotGrow { capacity: 64, requested }
+  }
+
+  expect original == with_ten_keys_overdrawn(64)
+}
+
+test "a shrunk sketch takes further updates" (seed: Int, early: List<Update>, late: List<Update>) {
+  capacity = each(1..=3)
+  var sketch = sketch_of(early, seed).shrunk(capacity)
+  for update in late { sketch.add(update.key, update.count) }
+  expect sketch == sketch_of(early + late, seed, capacity)
+}
+
+test "shrinking to a capacity below 1 panics" {
+  sim.allow_panics(1)
+  capacity = each(0, -1)
+  expect tasks.isolated(() => seeded(1).shrunk(capacity)) fails tasks.StopReport {
+    reason: :panic,
+    ..,
+  }
+}
+
+expect "{CannotGrow { capacity: 64, requested: 65 }}" == "a sketch of capacity 64 can't grow to 65"
