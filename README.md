@@ -45,7 +45,7 @@ demo/main.stet finds the five mishandled sessions in a million, across three ser
 | `to_bytes()`, `Sketch.from_bytes(bytes)` | Writes and reads a sketch, with its seed. Reading fails with `Malformed` if the bytes are damaged. |
 | `Sketch.from_bytes_up_to(bytes, max_capacity)` | Reads a sketch in the same way, but fails with `TooLarge` if its capacity is above the limit. |
 
-`merge`, `subtract` and `differences` fail with a `Mismatch` unless both sketches have the same seed and capacity.
+Two sketches need the same seed, or these calls fail with a `Mismatch`. Comparing them gives the answer that it would if both had the smaller capacity. `merge` and `subtract` keep this sketch's capacity, so they accept a larger sketch, and fail with a `Mismatch` for a smaller one. To merge that in, shrink yours first.
 
 Every survivor is equally likely to be drawn, whatever its count. The seed makes the choice, so **drawing again gives the same key**. For several keys use `sample`, and for independent draws keep sketches with different seeds.
 

@@ -56,24 +56,24 @@ pub fn Level.add(edit self, seed: Seed, key: Int, count: i128) {
 }
 
 pub fn Level.merge(edit self, other: Level) {
-  require other.sums.size == @sums.size
+  require other.sums.size >= @sums.size
   claim @sums.size == old @sums.size
   claim every slot in fingerprint_slot..@sums.size {
     @total(slot) == field.residue((old self).total(slot) + other.total(slot))
   }
 
-  for at, sum in other.sums { @sums[at] = field.add(@sums[at], sum) }
+  for at, sum in other.sums[..@sums.size] { @sums[at] = field.add(@sums[at], sum) }
   @fingerprint = field.add(@fingerprint, other.fingerprint)
 }
 
 pub fn Level.subtract(edit self, other: Level) {
-  require other.sums.size == @sums.size
+  require other.sums.size >= @sums.size
   claim @sums.size == old @sums.size
   claim every slot in fingerprint_slot..@sums.size {
     @total(slot) == field.residue((old self).total(slot) - other.total(slot))
   }
 
-  for at, sum in other.sums { @sums[at] = field.subtract(@sums[at], sum) }
+  for at, sum in other.sums[..@sums.size] { @sums[at] = field.subtract(@sums[at], sum) }
   @fingerprint = field.subtract(@fingerprint, other.fingerprint)
 }
 

@@ -54,7 +54,8 @@ pub Crowded is Shown {
   fn text(self) -> Text { "a level has more survivors than the sketch's capacity" }
 }
 
-// Why two sketches can't be combined.
+// Why two sketches can't be combined. Only merging or subtracting a smaller sketch is refused for
+// its capacity.
 pub type Mismatch = different_seeds | different_capacities
 
 pub Mismatch is Shown {
@@ -136,12 +137,20 @@ pub fn Sketch.shrunk(self, capacity: Int) -> Sketch fails CannotGrow {
   claim if succeeds { result.capacity == capacity and result.is_part_of(self) }
 
   if capacity > @capacity { fail CannotGrow { capacity: @capacity, requested: capacity } }
+  @at_capacity(capacity)
+}
+
+fn Sketch.at_capacity(self, capacity: Capacity) -> Sketch {
+  require capacity <= @capacity
+  claim result.capacity == capacity and result.is_part_of(self)
+
   Sketch { seed: @seed, capacity, levels: @levels.map(level => level.shrunk(capacity)) }
 }
 
-// Adds all of the other sketch's updates to this one.
+// Adds all of the other sketch's updates to this one, which keeps its capacity. The other's
+// capacity has to be at least as large.
 pub fn Sketch.merge(edit self, other: Sketch) fails Mismatch {
-  claim fails == (@seed != other.seed or @capacity != other.capacity)
+  claim fails == (@seed != other.seed or other.capacity < @capacity)
   claim (fails :different_seeds) == (@seed != other.seed)
   claim if fails { identical(self, old self) } else { @matches(old self) }
   claim fails or every at in 0..level_count {
@@ -150,14 +159,14 @@ pub fn Sketch.merge(edit self, other: Sketch) fails Mismatch {
     }
   }
 
-  @check_matches(other)
+  @check_can_absorb(other)
   for at, level in other.levels { @levels[at].merge(level) }
 }
 
 // Removes all of the other sketch's updates, so the keys that survive are those whose counts
-// differed.
+// differed. As with `merge`, the other's capacity has to be at least as large.
 pub fn Sketch.subtract(edit self, other: Sketch) fails Mismatch {
-  claim fails == (@seed != other.seed or @capacity != other.capacity)
+  claim fails == (@seed != other.seed or other.capacity < @capacity)
   claim (fails :different_seeds) == (@seed != other.seed)
   claim if fails { identical(self, old self) } else { @matches(old self) }
   claim fails or every at in 0..level_count {
@@ -166,13 +175,13 @@ pub fn Sketch.subtract(edit self, other: Sketch) fails Mismatch {
     }
   }
 
-  @check_matches(other)
+  @check_can_absorb(other)
   for at, level in other.levels { @levels[at].subtract(level) }
 }
 
-fn Sketch.check_matches(self, other: Sketch) fails Mismatch {
+fn Sketch.check_can_absorb(self, other: Sketch) fails Mismatch {
   if @seed != other.seed { fail :different_seeds }
-  if @capacity != other.capacity { fail :different_capacities }
+  if other.capacity < @capacity { fail :different_capacities }
 }
 
 // Whether every key has canceled out.
@@ -278,11 +287,15 @@ pub fn Sketch.recover(self) -> Recovery {
 }
 
 // Returns keys whose net counts differ, each with this sketch's count minus the other's. That's all
-// of them if there are no more than the capacity, however many keys the two streams share.
+// of them if there are no more than the smaller capacity, however many keys the two streams share.
 pub fn Sketch.differences(self, other: Sketch) -> Recovery fails Mismatch {
-  claim fails == (@seed != other.seed or @capacity != other.capacity)
+  claim fails == (@seed != other.seed)
   claim (fails :different_seeds) == (@seed != other.seed)
-  claim (succeeds and result is :complete(all) and all.is_empty()) == (self == other)
+  claim (succeeds and result is :complete(all) and all.is_empty())
+    == (@is_part_of(other) or other.is_part_of(self))
+  claim if @capacity == other.capacity {
+    (succeeds and result is :complete(all) and all.is_empty()) == (self == other)
+  }
 
   // A key only comes back if its level's fingerprints differ by just what was found there.
   claim if succeeds {
@@ -296,10 +309,19 @@ pub fn Sketch.differences(self, other: Sketch) -> Recovery fails Mismatch {
     every at in 0..level_count { @differs_by(other, all, at) }
   }
 
-  var difference = copy self
-  difference.subtract(other)
-  prove if difference.is_empty() { self == other } by { totals_decide_equality(self, other) }
+  difference = @minus(other)
+  prove if difference.is_empty() and @matches(other) { self == other } by {
+    totals_decide_equality(self, other)
+  }
+
   difference.recover()
+}
+
+// Returns a sketch of the keys whose counts differ, at the smaller of the two capacities.
+internal fn Sketch.minus(self, other: Sketch) -> Sketch fails Mismatch {
+  var difference = @at_capacity(min(@capacity, other.capacity))
+  difference.subtract(other)
+  difference
 }
 
 // Returns all of a level's survivors, or none if it's crowded or damaged. A saved level that has

@@ -90,16 +90,16 @@ test "a seed that differs in any byte is refused, and nothing changes" {
   expect sketch == before
 }
 
-test "another capacity is refused, even in an empty sketch" {
+test "a smaller capacity is refused, even in an empty sketch" {
   var sketch = seeded(1, 4)
-  other = seeded(1, each(3, 5))
+  other = seeded(1, 3)
   expect sketch.merge(other) fails :different_capacities
   expect sketch.subtract(other) fails :different_capacities
 }
 
 test "if the capacities differ too, the refusal names the seeds" {
   var sketch = seeded(1, 3)
-  other = seeded(2, 4)
+  other = seeded(2, each(2, 4))
   expect sketch.merge(other) fails :different_seeds
   expect sketch.subtract(other) fails :different_seeds
   expect sketch.differences(other) fails :different_seeds
@@ -168,7 +168,7 @@ test "many differences give examples" {
 }
 
 expect seeded(1).differences(seeded(2)) fails :different_seeds
-expect seeded(1, 3).differences(seeded(1, 4)) fails :different_capacities
+expect seeded(1, 3).differences(seeded(1, 4)) == :complete([])
 
 // The plain version keeps every key's net count.
 fn net_counts(updates: [Update]) -> Map<Int, i128> {
@@ -632,3 +632,64 @@ test "shrinking to a capacity below 1 panics" {
 }
 
 expect "{CannotGrow { capacity: 64, requested: 65 }}" == "a sketch of capacity 64 can't grow to 65"
+
+fn of_counts(seed: [u8], capacity: Capacity, counts: [(Int, Int)]) -> Sketch {
+  var sketch = Sketch.new(seed, capacity)
+  for (key, count) in counts { sketch.add(key, count) }
+  sketch
+}
+
+fn larger_and_smaller(smaller_seed: [u8]) -> (Sketch, Sketch) {
+  (of_counts(pinned_seed, 16, [(1, 1), (2, 5)]), of_counts(smaller_seed, 4, [(2, 1), (3, 1)]))
+}
+
+fn complete(counts: [(Int, Int)]) -> Recovery {
+  :complete(counts.map(((key, count)) => Survivor { key, count }))
+}
+
+test "sketches of different capacities are compared, either way round" {
+  (larger, smaller) = larger_and_smaller(pinned_seed)
+  expect larger.differences(smaller) == complete([(3, -1), (2, 4), (1, 1)])
+  expect smaller.differences(larger) == complete([(3, 1), (2, -4), (1, -1)])
+}
+
+test "a sketch merges and subtracts a larger one, but not a smaller" {
+  (larger, smaller) = larger_and_smaller(pinned_seed)
+  var sketch = copy larger
+  expect sketch.merge(smaller) fails :different_capacities
+  expect sketch.subtract(smaller) fails :different_capacities
+  expect sketch == larger
+
+  sketch = copy smaller
+  sketch.merge(larger)
+  expect sketch.capacity == 4 and sketch.recover() == complete([(3, 1), (2, 6), (1, 1)])
+  sketch.subtract(larger)
+  expect sketch == smaller
+}
+
+test "another seed is refused, whichever sketch is larger" {
+  (larger, smaller) = larger_and_smaller("fedcba9876543210")
+  (before, other) = each((larger, smaller), (smaller, larger))
+  var sketch = copy before
+  expect sketch.merge(other) fails :different_seeds
+  expect sketch.subtract(other) fails :different_seeds
+  expect sketch.differences(other) fails :different_seeds
+  expect sketch == before
+}
+
+test "a larger sketch acts as if it had the smaller capacity" (
+  seed: Int,
+  a: List<Update>,
+  b: List<Update>,
+) {
+  (small_a, small_b, large_b) =
+    (sketch_of(a, seed, 2), sketch_of(b, seed, 2), sketch_of(b, seed, 5))
+  expect small_a.differences(large_b) == small_a.differences(small_b)
+  expect large_b.differences(small_a) == small_b.differences(small_a)
+
+  var sketch = copy small_a
+  sketch.merge(large_b)
+  expect sketch == sketch_of(a + b, seed, 2)
+  sketch.subtract(sketch_of(a, seed, 3))
+  expect sketch == small_b
+}
