@@ -20,9 +20,13 @@ import ./algebra/field
 import ./envelope
 import ./hashes { Seed }
 import ./level as levels { Level, are_ranked_survivors, fingerprint_slot }
+import ./tally
 
 pub type Survivor = levels.Survivor
 pub type Capacity = levels.Capacity
+pub type Tally = tally.Tally
+pub type KeyCount = tally.KeyCount
+pub type Estimate = tally.Estimate
 
 pub const seed_size = hashes.seed_size
 pub const default_capacity = 16
@@ -315,6 +319,18 @@ pub fn Sketch.differences(self, other: Sketch) -> Recovery fails Mismatch {
   }
 
   difference.recover()
+}
+
+// Returns how many keys survive, whatever their counts. That's exact if `recover` would be
+// complete, and otherwise an estimate. It takes as long as `recover` does.
+pub fn Sketch.count_survivors(self) -> Tally {
+  Tally.of_levels(List.filled_by(level_count, at => @recover_level(at)?.size), @capacity)
+}
+
+// Returns how many keys have different net counts. That's exact if `differences` would be complete,
+// and otherwise an estimate.
+pub fn Sketch.count_differences(self, other: Sketch) -> Tally fails Mismatch {
+  @minus(other).count_survivors()
 }
 
 // Returns a sketch of the keys whose counts differ, at the smaller of the two capacities.

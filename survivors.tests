@@ -197,6 +197,24 @@ fn expect_right(recovery: Recovery, counts: Map<Int, i128>, capacity: Capacity) 
   }
 }
 
+// How many of these keys each level would get, under the sketch's seed.
+fn level_sizes(keys: [Int], sketch: Sketch) -> List<Int> {
+  var sizes = List.filled(level_count, 0)
+  for key in keys { sizes[level_of(sketch.seed, key)] += 1 }
+  sizes
+}
+
+fn expect_right_tally(answer: Tally, counts: Map<Int, i128>, sketch: Sketch) {
+  sizes = level_sizes(counts.keys(), sketch)
+  readable = sizes.filter(size => size <= sketch.capacity)
+  if readable.size == level_count {
+    expect answer.keys == :exact(counts.size)
+  } else {
+    expect answer.keys is :estimate(range)
+      and max(sketch.capacity, readable.sum()) < range.low <= range.likely <= range.high
+  }
+}
+
 test "differences agree with a Map" (
   seed: Int,
   common: List<Update>,
@@ -206,8 +224,9 @@ test "differences agree with a Map" (
   ours = a.map(update => Update { key: update.key, count: update.count })
   theirs = b.map(update => Update { key: update.key, count: update.count })
   counts = net_counts(ours + theirs.map(update => Update { ..update, count: -update.count }))
-  recovery = sketch_of(common + ours, seed).differences(sketch_of(theirs + common, seed))
-  expect_right(recovery, counts, 3)
+  (first, second) = (sketch_of(common + ours, seed), sketch_of(theirs + common, seed))
+  expect_right(first.differences(second), counts, 3)
+  expect_right_tally(first.count_differences(second), counts, first)
 }
 
 test "answers agree with a Map" (seed: Int, large: List<Update>, small: List<SmallUpdate>) {
@@ -216,6 +235,7 @@ test "answers agree with a Map" (seed: Int, large: List<Update>, small: List<Sma
   sketch = sketch_of(updates, seed, each(1, 4))
   expect sketch.is_empty() == counts.is_empty()
   expect_right(sketch.recover(), counts, sketch.capacity)
+  expect_right_tally(sketch.count_survivors(), counts, sketch)
 
   sample = sketch.sample(2) catch _ {
     expect counts.size > sketch.capacity
@@ -651,6 +671,8 @@ test "sketches of different capacities are compared, either way round" {
   (larger, smaller) = larger_and_smaller(pinned_seed)
   expect larger.differences(smaller) == complete([(3, -1), (2, 4), (1, 1)])
   expect smaller.differences(larger) == complete([(3, 1), (2, -4), (1, -1)])
+  expect larger.count_differences(smaller).keys == :exact(3)
+  expect smaller.count_differences(larger).keys == :exact(3)
 }
 
 test "a sketch merges and subtracts a larger one, but not a smaller" {
@@ -674,6 +696,7 @@ test "another seed is refused, whichever sketch is larger" {
   expect sketch.merge(other) fails :different_seeds
   expect sketch.subtract(other) fails :different_seeds
   expect sketch.differences(other) fails :different_seeds
+  expect sketch.count_differences(other) fails :different_seeds
   expect sketch == before
 }
 
@@ -686,10 +709,63 @@ test "a larger sketch acts as if it had the smaller capacity" (
     (sketch_of(a, seed, 2), sketch_of(b, seed, 2), sketch_of(b, seed, 5))
   expect small_a.differences(large_b) == small_a.differences(small_b)
   expect large_b.differences(small_a) == small_b.differences(small_a)
+  expect small_a.count_differences(large_b) == small_a.count_differences(small_b)
+  expect large_b.count_differences(small_a) == small_a.count_differences(small_b)
 
   var sketch = copy small_a
   sketch.merge(large_b)
   expect sketch == sketch_of(a + b, seed, 2)
   sketch.subtract(sketch_of(a, seed, 3))
   expect sketch == small_b
+}
+
+expect Sketch.new(pinned_seed).count_survivors().keys == :exact(0)
+
+fn twenty_keys(count: Int) -> Sketch {
+  of_counts(pinned_seed, default_capacity, List.filled_by(20, key => (key, count)))
+}
+
+fn twenty_keys_left_of_many() -> Sketch {
+  var sketch = with_keys(Sketch.new(pinned_seed), 100_000)
+  for key in 20..100_000 { sketch.remove(key) }
+  sketch
+}
+
+test "each key counts once, and the count is exact until a level is crowded" {
+  sketch = each(twenty_keys(1), twenty_keys(-5), twenty_keys(1_000_000), twenty_keys_left_of_many())
+  expect sketch.count_survivors().keys == :exact(20)
+  expect sketch.shrunk(8).count_survivors().keys == :exact(20)
+  expect sketch.shrunk(7).count_survivors().keys is :estimate(range) and range.low >= 8
+}
+
+test "estimates from real seeds seldom miss, and are close at the default capacity" {
+  set_time_limit(120s)
+  (key_count, capacity) = (each(60, 1000, 10_000), each(1, 16))
+  var missed = 0, within_two = 0
+  for seed in 0..200 {
+    answer = with_keys(seeded(seed, capacity), key_count).count_survivors()
+    Estimate { low, likely, high } = match answer.keys {
+      :exact(count) => Estimate { low: count, likely: count, high: count }
+      :estimate(range) => range
+    }
+
+    if not (low <= key_count <= high) { missed += 1 }
+    if key_count <= 2 * likely and likely <= 2 * key_count { within_two += 1 }
+  }
+
+  expect missed <= 8
+  expect capacity == 1 or within_two >= 178
+}
+
+test "a save whose levels are all crowded gives an estimate" {
+  var rng = random.new(each(0..5))
+  arbitrary = List.filled_by(level_count, _ => UncheckedLevel {
+    sums: [i128(rng.next()) + 1, i128(rng.next()) + 1],
+    fingerprint: i128(rng.next()) + 1,
+  })
+
+  sketch = Sketch.from_bytes(bytes.encode(Unchecked { seed: [7; seed_size], levels: arbitrary }))
+  expect sketch.recover() == :partial([])
+  answer = each(sketch.count_survivors(), Sketch.new(sketch.seed).count_differences(sketch))
+  expect answer.keys is :estimate(range) and 2 <= range.low <= range.likely <= range.high
 }

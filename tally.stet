@@ -1,0 +1,74 @@
+// Counts a sketch's survivors from the sizes of its levels. A crowded level's size is none, and is
+// only known to be above the capacity.
+
+must not panic
+
+import ./level { Capacity }
+
+pub data Tally { keys: KeyCount }
+
+pub type KeyCount = exact(Int) | estimate(Estimate)
+
+// The true number is from `low` to `high`, for at least 99 seeds in 100.
+pub data Estimate { low: Int, likely: Int, high: Int }
+
+// Each bound on an estimate is wrong with a chance of at most 2 * e^-surprise, just under 1 in 200.
+const surprise = 6.0
+
+pub fn Tally.of_levels(sizes: [Size?], capacity: Capacity) -> Tally {
+  require sizes.size <= 64
+
+  match sizes.find_last_where(size => size is none) {
+    none => Tally { keys: :exact(fewest_keys(sizes, capacity)) }
+    some(last_crowded) => Tally { keys: :estimate(estimate(sizes, capacity, last_crowded)) }
+  }
+}
+
+// The fewest keys that these levels can hold, which is just what they hold if none is crowded.
+fn fewest_keys(sizes: [Size?], capacity: Capacity) -> Int {
+  require sizes.size <= 64
+
+  sizes.sum(size => fewest_in_level(size, capacity))
+}
+
+fn fewest_in_level(size: Size?, capacity: Capacity) -> Int {
+  if size is some(known) { known } else { capacity + 1 }
+}
+
+// One key in 2^at reaches level `at` or a sparser one, so each such stretch of levels is a sample.
+// All of them bound the total from below, and those with no crowded level bound it from above.
+fn estimate(sizes: [Size?], capacity: Capacity, last_crowded: Size) -> Estimate {
+  require last_crowded < sizes.size <= 64
+
+  // The levels past the last crowded one hold about as many keys as it does.
+  crowd = F64(capacity + 1)
+  beyond = F64(fewest_keys(sizes[last_crowded + 1..], capacity))
+  likely = (beyond + max(beyond, crowd)).ldexp(last_crowded)
+
+  // Any tilt gives a true bound. These give the closest for samples of two crowds and of one.
+  (low_tilt, high_tilt) = ((surprise / crowd).sqrt(), -(2.0 * surprise / crowd).sqrt())
+  var low = 0.0, high = F64.infinity()
+  for at in 0..sizes.size {
+    seen = F64(fewest_keys(sizes[at..], capacity))
+    low = max(low, bound_on_mean(seen, low_tilt).ldexp(at))
+    if at > last_crowded { high = min(high, bound_on_mean(seen, high_tilt).ldexp(at)) }
+  }
+
+  // An unlucky seed can give bounds that cross, and forged levels can give some that no Int holds.
+  whole_low = low.to_int_clamped(fewest_keys(sizes, capacity))
+  whole_high = high.to_int_clamped(whole_low)
+  Estimate {
+    low: whole_low,
+    likely: likely.to_int_clamped(whole_low, whole_high),
+    high: whole_high,
+  }
+}
+
+// Bounds the mean size of a sample that had `seen` keys: from below if the tilt is positive, and
+// from above if it's negative. The tilt mustn't depend on the keys.
+//
+// If the number of keys were Poisson, exp(tilt * seen - mean * (e^tilt - 1)) would be a martingale
+// as the sample grew. By Ville's inequality, the chance that it ever reached e^surprise would be at
+// most e^-surprise. So that one chance covers every sample, even one that's chosen by looking.
+// Fixing the number of keys at most doubles it, since more keys only ever make a sample larger.
+fn bound_on_mean(seen: F64, tilt: F64) -> F64 { (tilt * seen - surprise) / tilt.expm1() }

@@ -1,0 +1,77 @@
+import random
+
+// How many of these keys a fair coin would keep. Tossing one for each of very many takes too long,
+// and by then the normal curve is as good.
+fn about_half(key_count: Int, edit rng: random.Rng) -> Int {
+  if key_count > 4096 {
+    return key_count / 2 + (rng.normal() * F64(key_count).sqrt() / 2.0).round().to_int_clamped()
+  }
+
+  var kept = 0
+  for done in 0..key_count by 64 {
+    kept += (rng.next() >> max(0, 64 - (key_count - done))).count_ones()
+  }
+
+  kept
+}
+
+// Deals keys into levels as a seed would, without the cost of hashing or recovering them.
+fn dealt(key_count: Int, edit rng: random.Rng) -> List<Int> {
+  var sizes = List<Int>(), left = key_count
+  for _ in 0..63 {
+    size = about_half(left, edit rng)
+    sizes.push(size)
+    left -= size
+  }
+
+  sizes + [left]
+}
+
+// How many of 1,000 seeds gave each outcome.
+data Outcomes { missed: Int = 0, within_two: Int = 0, narrow: Int = 0 }
+
+fn outcomes(key_count: Int, capacity: Capacity) -> Outcomes {
+  var rng = random.new(key_count), seen = Outcomes {}
+  for _ in 0..1000 {
+    sizes = dealt(key_count, edit rng)
+    tally = Tally.of_levels(
+      sizes.map(size => if size <= capacity { Size.of(size) } else { none }),
+      capacity,
+    )
+    Estimate { low, likely, high } = match tally.keys {
+      :exact(count) => Estimate { low: count, likely: count, high: count }
+      :estimate(range) => range
+    }
+
+    if not (low <= key_count <= high) { seen.missed += 1 }
+    if key_count <= 2 * likely and likely <= 2 * key_count { seen.within_two += 1 }
+    if high <= 5 * low { seen.narrow += 1 }
+  }
+
+  seen
+}
+
+// The chances nearly repeat each time that the keys double, so a few doublings are tried closely.
+fn key_counts_for(capacity: Capacity) -> List<Int> {
+  List.filled_by(36, step => (capacity + 1) * (step + 4) / 4)
+    + List.filled_by(8, step => (8 + step) << 30)
+    + [1 << 55]
+}
+
+test "a range misses for at most 1 seed in 100, at any capacity" {
+  capacity = each(1, 2, 5, 100, 100_000)
+  expect outcomes(each(key_counts_for(capacity)), capacity).missed <= 10
+}
+
+test "at the default capacity, an answer is close and its range is narrow" {
+  seen = outcomes(each(key_counts_for(16)), 16)
+  expect seen.missed <= 10 and seen.within_two >= 950 and seen.narrow >= 500
+}
+
+// No seed is likely to give these, but bytes from outside can give any.
+test "any levels give an estimate that's in order" (some_sizes: List<Size?>, capacity: Capacity) {
+  sizes = some_sizes.first_items(63) + [none]
+  :estimate(range) =
+    Tally.of_levels(each(sizes, sizes.reversed()), capacity).keys else panic("a level is crowded")
+  expect capacity < range.low <= range.likely <= range.high
+}
