@@ -39,7 +39,7 @@ demo/main.stet finds the five mishandled sessions in a million, across three ser
 | `sample(size)` | Returns that many different random survivors, or all if there are fewer. It may fail with `Crowded`. |
 | `recover()` | Returns `:complete(all)` or `:partial(examples)`. Call `survivors()` on either for the list. |
 | `differences(other)` | The same, for the keys whose counts differ, each with this count minus the other's. |
-| `count_survivors()`, `count_differences(other)` | Returns a `Tally` of how many keys survive, or differ. Its `keys` is `:exact(n)` or `:estimate(range)`. |
+| `count_survivors()`, `count_differences(other)` | Returns a `Tally` of how many keys survive, or differ. Its `keys` is `:exact(n)` or `:estimate(range)`, and its `advice` is a capacity that would list them all. |
 | `merge(other)`, `subtract(other)` | Adds or removes all of another sketch's updates. |
 | `shrunk(capacity)` | Returns a copy at a capacity from 1 up to its own, and fails with `CannotGrow` above that. It's just the sketch that you'd have had at that capacity. |
 | `is_empty()` | Says whether everything has canceled out. |

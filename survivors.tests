@@ -208,10 +208,11 @@ fn expect_right_tally(answer: Tally, counts: Map<Int, i128>, sketch: Sketch) {
   sizes = level_sizes(counts.keys(), sketch)
   readable = sizes.filter(size => size <= sketch.capacity)
   if readable.size == level_count {
-    expect answer.keys == :exact(counts.size)
+    expect answer.keys == :exact(counts.size) and answer.advice == (sizes + [1]).max()
   } else {
     expect answer.keys is :estimate(range)
       and max(sketch.capacity, readable.sum()) < range.low <= range.likely <= range.high
+    expect answer.advice > sketch.capacity
   }
 }
 
@@ -719,7 +720,7 @@ test "a larger sketch acts as if it had the smaller capacity" (
   expect sketch == small_b
 }
 
-expect Sketch.new(pinned_seed).count_survivors().keys == :exact(0)
+expect Sketch.new(pinned_seed).count_survivors() == Tally { keys: :exact(0), advice: 1 }
 
 fn twenty_keys(count: Int) -> Sketch {
   of_counts(pinned_seed, default_capacity, List.filled_by(20, key => (key, count)))
@@ -733,9 +734,21 @@ fn twenty_keys_left_of_many() -> Sketch {
 
 test "each key counts once, and the count is exact until a level is crowded" {
   sketch = each(twenty_keys(1), twenty_keys(-5), twenty_keys(1_000_000), twenty_keys_left_of_many())
-  expect sketch.count_survivors().keys == :exact(20)
-  expect sketch.shrunk(8).count_survivors().keys == :exact(20)
-  expect sketch.shrunk(7).count_survivors().keys is :estimate(range) and range.low >= 8
+  expect sketch.count_survivors() == Tally { keys: :exact(20), advice: 8 }
+  expect sketch.shrunk(8).count_survivors() == Tally { keys: :exact(20), advice: 8 }
+  crowded = sketch.shrunk(7).count_survivors()
+  expect crowded.keys is :estimate(range) and range.low >= 8 and crowded.advice >= 8
+}
+
+test "exact advice is the smallest capacity that lists every key" (
+  seed: Int,
+  updates: List<Update>,
+) {
+  sketch = sketch_of(updates, seed, 8)
+  answer = sketch.count_survivors()
+  for capacity in 1..=8 {
+    expect (sketch.shrunk(capacity).recover() is :complete(_)) == (capacity >= answer.advice)
+  }
 }
 
 test "estimates from real seeds seldom miss, and are close at the default capacity" {
@@ -768,4 +781,28 @@ test "a save whose levels are all crowded gives an estimate" {
   expect sketch.recover() == :partial([])
   answer = each(sketch.count_survivors(), Sketch.new(sketch.seed).count_differences(sketch))
   expect answer.keys is :estimate(range) and 2 <= range.low <= range.likely <= range.high
+  expect answer.advice >= 2
+  expect sketch.shrunk(answer.advice) fails CannotGrow { .. }
+}
+
+fn sent_at(sketch: Sketch, capacity: Int) -> Sketch {
+  Sketch.from_bytes_up_to(sketch.shrunk(capacity).to_bytes(), capacity)
+}
+
+test "a second round at the advised capacity lists every difference" {
+  set_time_limit(120s)
+  expected = List.filled_by(100, at => Survivor { key: 1000 + at, count: 1 })
+  var listed = 0
+  for seed in 0..20 {
+    (ours, theirs) = (with_keys(seeded(seed, 256), 1100), with_keys(seeded(seed, 256), 1000))
+    answer = ours.count_differences(sent_at(theirs, 16))
+    expect answer.keys is :estimate(_)
+
+    if ours.differences(sent_at(theirs, min(answer.advice, 256))) is :complete(all) {
+      expect all.sorted_by(difference => difference.key) == expected
+      listed += 1
+    }
+  }
+
+  expect listed >= 18
 }

@@ -5,7 +5,12 @@ must not panic
 
 import ./level { Capacity }
 
-pub data Tally { keys: KeyCount }
+pub data Tally {
+  keys: KeyCount,
+  // A capacity that would list all of the keys, with this seed. With an exact count it's the
+  // smallest, and with an estimate it falls short for at most 1 seed in 100.
+  advice: Int,
+}
 
 pub type KeyCount = exact(Int) | estimate(Estimate)
 
@@ -19,9 +24,29 @@ pub fn Tally.of_levels(sizes: [Size?], capacity: Capacity) -> Tally {
   require sizes.size <= 64
 
   match sizes.find_last_where(size => size is none) {
-    none => Tally { keys: :exact(fewest_keys(sizes, capacity)) }
-    some(last_crowded) => Tally { keys: :estimate(estimate(sizes, capacity, last_crowded)) }
+    none => Tally { keys: :exact(fewest_keys(sizes, capacity)), advice: exact_advice(sizes) }
+    some(last_crowded) => {
+      range = estimate(sizes, capacity, last_crowded)
+      Tally { keys: :estimate(range), advice: max(capacity + 1, room_for(range.high)) }
+    }
   }
+}
+
+// A capacity lists everything just when it holds the fullest level.
+fn exact_advice(sizes: [Size?]) -> Int {
+  var advice = 1
+  for size in sizes {
+    if size is some(known) { advice = max(advice, known) }
+  }
+
+  advice
+}
+
+// Level 0 gets about half of the keys, and the other levels share the rest. By Hoeffding's
+// inequality, the chance that either part is larger than this is at most 2 * e^-surprise.
+fn room_for(key_count: Int) -> Int {
+  half = F64(key_count) / 2.0
+  (half + (surprise * half).sqrt()).to_int_clamped()
 }
 
 // The fewest keys that these levels can hold, which is just what they hold if none is crowded.

@@ -28,7 +28,13 @@ fn dealt(key_count: Int, edit rng: random.Rng) -> List<Int> {
 }
 
 // How many of 1,000 seeds gave each outcome.
-data Outcomes { missed: Int = 0, within_two: Int = 0, narrow: Int = 0 }
+data Outcomes {
+  missed: Int = 0,
+  within_two: Int = 0,
+  narrow: Int = 0,
+  short: Int = 0,
+  lean: Int = 0,
+}
 
 fn outcomes(key_count: Int, capacity: Capacity) -> Outcomes {
   var rng = random.new(key_count), seen = Outcomes {}
@@ -46,6 +52,10 @@ fn outcomes(key_count: Int, capacity: Capacity) -> Outcomes {
     if not (low <= key_count <= high) { seen.missed += 1 }
     if key_count <= 2 * likely and likely <= 2 * key_count { seen.within_two += 1 }
     if high <= 5 * low { seen.narrow += 1 }
+
+    needed = sizes.max() else panic("there are levels")
+    if tally.advice < needed { seen.short += 1 }
+    if tally.advice <= 3 * needed { seen.lean += 1 }
   }
 
   seen
@@ -58,20 +68,22 @@ fn key_counts_for(capacity: Capacity) -> List<Int> {
     + [1 << 55]
 }
 
-test "a range misses for at most 1 seed in 100, at any capacity" {
+test "a range misses, or advice falls short, for at most 1 seed in 100, at any capacity" {
   capacity = each(1, 2, 5, 100, 100_000)
-  expect outcomes(each(key_counts_for(capacity)), capacity).missed <= 10
+  seen = outcomes(each(key_counts_for(capacity)), capacity)
+  expect seen.missed <= 10 and seen.short <= 10
 }
 
-test "at the default capacity, an answer is close and its range is narrow" {
+test "at the default capacity, an answer is close, its range narrow and its advice lean" {
   seen = outcomes(each(key_counts_for(16)), 16)
   expect seen.missed <= 10 and seen.within_two >= 950 and seen.narrow >= 500
+  expect seen.short <= 10 and seen.lean >= 500
 }
 
 // No seed is likely to give these, but bytes from outside can give any.
 test "any levels give an estimate that's in order" (some_sizes: List<Size?>, capacity: Capacity) {
   sizes = some_sizes.first_items(63) + [none]
-  :estimate(range) =
-    Tally.of_levels(each(sizes, sizes.reversed()), capacity).keys else panic("a level is crowded")
-  expect capacity < range.low <= range.likely <= range.high
+  tally = Tally.of_levels(each(sizes, sizes.reversed()), capacity)
+  expect tally.keys is :estimate(range) and capacity < range.low <= range.likely <= range.high
+  expect tally.advice > capacity
 }
