@@ -50,6 +50,65 @@ Two sketches need the same seed, or these calls fail with a `Mismatch`. Comparin
 
 Every survivor is equally likely to be drawn, whatever its count. The seed makes the choice, so **drawing again gives the same key**. For several keys use `sample`, and for independent draws keep sketches with different seeds.
 
+## Listing every difference
+Keep one large sketch on each server, send a small one, and learn from it how large a one to send next. This is demo/exchange.stet, which `stet run demo/exchange.stet` runs.
+
+```stet
+import sketches/survivors { Sketch }
+
+// The other server's side of a round.
+fn reply(theirs: Sketch, capacity: Int) -> List<u8> {
+  message = theirs.shrunk(capacity).to_bytes()
+  Console.print("They sent capacity {capacity}, in {message.size.with_commas()} bytes.")
+  message
+}
+
+fn exchange(ours: Sketch, theirs: Sketch) {
+  small = Sketch.from_bytes_up_to(reply(theirs, 16), 16)
+  tally = ours.count_differences(small)
+  Console.print(match tally.keys {
+    :exact(count) => "Exactly {count} keys differ."
+    :estimate(range) => "About {range.likely} keys differ ({range.low} to {range.high})."
+  })
+
+  // An exact count means that the small sketch is enough. Both servers keep the same capacity.
+  capacity = min(tally.advice, ours.capacity)
+  enough = if tally.keys is :exact(_) {
+    small
+  } else {
+    Sketch.from_bytes_up_to(reply(theirs, capacity), capacity)
+  }
+
+  match ours.differences(enough) {
+    :complete(all) => for found in all { Console.print("{found.key} differs by {found.count}") }
+    :partial(_) => Console.print("That's too small. Try {ours.count_differences(enough).advice}.")
+  }
+}
+
+fn main() {
+  seed = Random.bytes(16)
+  var ours = Sketch.new(seed, 256), theirs = Sketch.new(seed, 256)
+  for key in 0..1100 { ours.add(key) }
+  for key in 0..1000 { theirs.add(key) }
+  exchange(ours, theirs)
+}
+```
+
+Counting never fails for crowding, and each key counts once, whatever its net count. The count is exact just when `recover` or `differences` would be complete, and then the advice is the smallest capacity that would list those keys, or 1 if there are none. Otherwise it's an `Estimate`, with `low <= likely <= high`, and `low` and the advice are both above the capacity that it was worked out at. The advice is for this seed.
+
+**The second round** is usually at a capacity close to the number of differences. It takes about 34 bytes for each unit of capacity in each level that the sender uses, and a sender with n survivors uses about log2(n) + 1 levels. Shrinking, saving and reading take a few milliseconds, but listing takes time that grows with the square of the number of differences, or of the capacity if that's too small. bench/exchange.stet measures these, for streams that share a million keys. The first round there is 11 KB, and counting takes 2 to 6 ms.
+
+| Keys that differ | Advice | Second round | Listing them takes |
+|-|-|-|-|
+| 60 | 88 | 63 KB | 12 ms |
+| 100 | 105 | 75 KB | 30 ms |
+| 300 | 377 | 271 KB | 0.2 s |
+| 1,000 | 1,024 | 738 KB | 3.4 s |
+
+At that rate, 10,000 differences would take several minutes, and 100,000 many hours. The sketch that you keep has its own cost: about 2 KB of memory and 9 ns an update, for each unit of capacity.
+
+**If the advice is above the capacity that you kept,** `shrunk` fails with `CannotGrow`, since a sketch can't get back the sums that it never had. Send the whole sketch anyway, as the example does, unless even `low` is more than about twice its capacity. The advice is often twice what's needed, so it may still be complete. If it isn't, count again with it for closer advice, and replay both streams into new sketches of that capacity, with the same seed. For many thousands of differences, it's quicker to split the keys among several sketches as you replay, or to compare the data itself.
+
 ## How it works
 A seeded hash sends half of the keys to level 0, a quarter to level 1, and so on through 64 levels. Each level keeps the sums of `count * key^n` for `2 * capacity` values of n, and a fingerprint, which is the sum of `count * hash(key)` under a second hash. All are kept modulo the prime 2^127 - 1.
 
@@ -69,6 +128,15 @@ where C is the binomial coefficient. Each level passes on about half of the keys
 | 8 | 19 KB | 0.1 µs | 1 in 511 | 1 in 11 | usually |
 | 16 | 35 KB | 0.2 µs | 1 in 131,071 | 1 in 851 | often |
 | 32 | 68 KB | 0.3 µs | 1 in 8 billion | 1 in 15 million | 1 in 147 |
+
+**An estimate's range misses the true number for at most 1 seed in 100, and its advice falls short for at most 1 seed in 100.** Both hold at any capacity and for any number of keys. A sparse level's keys are a sample of them all, and tally.stet works out the bounds from that. An exact count is wrong only when a query is, with a chance of at most 2^-58.
+
+At the default capacity, for any number of keys:
+- The answer is within a factor of two of the truth for at least 95 seeds in 100.
+- It's exact, or `high` is at most five times `low`, for at least half of all seeds.
+- The advice is at most three times the smallest capacity that would do, for at least half of all seeds.
+
+Those three come from simulation, where the worst numbers of keys gave 99, 100 and 69 seeds in 100. A larger capacity gives a closer range, and a smaller one a wider: `high` is typically 4 times `low` at 16, under twice at 128, and about 50 times at 1.
 
 These chances are over the seed. They assume that SipHash-1-3 behaves like a random function, that far fewer than 2^63 keys survive, that net counts stay below 2^126 in magnitude, that any old saves were intact, that no save was forged, and that the updates depend on neither the seed nor the sketch's earlier answers. So don't drain a large sketch by removing each key that it draws, and don't show its bytes to anyone who may choose keys against it.
 
@@ -93,7 +161,7 @@ No bytes can make `from_bytes` or a later query panic, but they do choose the ca
 theirs = Sketch.from_bytes_up_to(message, ours.capacity)
 ```
 
-A valid save above the limit, old or new, fails with `TooLarge`, which has its `capacity`. The sketch is never built, so the refusal takes at most a few tens of times as much memory as the bytes: about 4 MB for the 200 KB save of an empty sketch of capacity 100,000. You still have to limit how many bytes you accept. A damaged new save is `Malformed`, whatever the limit.
+A valid save above the limit, old or new, fails with `TooLarge`, which has its `capacity`. The sketch is never built, so the refusal takes at most a few tens of times as much memory as the bytes: about 4 MB for the 200 KB save of an empty sketch of capacity 100,000. You still have to limit how many bytes you accept. Outside bytes can also make the advice as large as they like, so cap it before you use it as a limit or a capacity. A damaged new save is `Malformed`, whatever the limit.
 
 ## What's proved
 **Updates and merging**
