@@ -167,16 +167,22 @@ A valid save above the limit, old or new, fails with `TooLarge`, which has its `
 **Updates and merging**
 - Adding a key and then removing it restores any sketch exactly, and so does merging a sketch and then subtracting it.
 - The same updates in any order give equal sketches. So does cutting a stream in two and merging the sketches of its parts.
-- `merge`, `subtract` and `differences` refuse exactly when the seeds or capacities differ, and name the seeds whenever those do. A refusal changes nothing.
+- `merge` and `subtract` refuse exactly when the seeds differ or the other's capacity is smaller, and name the seeds whenever those differ. A refusal changes nothing. A larger sketch has just the effect that it would if it were shrunk first.
+- Shrinking a stream's sketch gives exactly the sketch of that stream at the smaller capacity. For any sketch, however it was made, `shrunk` keeps the seed, the fingerprints and the sums that fit, and fails exactly when it's asked to grow.
 - An update changes each sum and fingerprint by exactly the key's share, modulo the prime.
 - Level 0 gets the top half of the first hash's values, level 1 the next quarter, and so on through all 64 levels.
 
 **Queries**
 - A part isn't passed off as the whole. `recover` and `differences` only say `:complete`, and `sample` only returns fewer keys than you asked for, if the keys that they return account for every level's fingerprint.
-- `draw` returns none exactly when all the sums and fingerprints are 0, which is what `is_empty` says. `differences` returns `:complete([])` exactly when the two sketches are equal.
+- `draw` returns none exactly when all the sums and fingerprints are 0, which is what `is_empty` says. `differences` returns `:complete([])` exactly when the two sketches are equal at the smaller capacity.
+- `differences` and `count_differences` refuse exactly when the seeds differ, and otherwise answer just as they would if both sketches were shrunk to the smaller capacity.
 - A sample is the start of the list that `recover` gives, which is in order of the first hash, and a draw is its first key. They never skip a crowded level, and they fail only if they need one.
 - Every count that comes back is below 2^126 in magnitude, so -1 is never given as 2^127 - 2, which has the same fingerprint.
 - The updates that two streams share have no effect on their `differences`. If you merge in a second sketch, the `differences` from before are exactly what that sketch's `recover` gives.
+
+**Counting**
+- A count is exact just when `recover` or `differences` is complete, and is then the size of that list. Its advice is from 1 up to the capacity. For `count_survivors`, which `count_differences` calls, it's the most keys that any level gave back, or 1.
+- An estimate has `low <= likely <= high`, with `low` above both the capacity and the number of examples, and its advice is above the capacity. The proofs don't say that it's near the truth.
 
 **Saves**
 - Every sketch reads back from its bytes, and from the old layout too. Equal sketches give equal bytes.
@@ -184,7 +190,7 @@ A valid save above the limit, old or new, fails with `TooLarge`, which has its `
 - `from_bytes_up_to` never gives a sketch above the limit. It fails with `TooLarge` exactly when `from_bytes` would give one, and otherwise answers just as `from_bytes` does.
 
 **Any input**
-- No call panics or runs forever, whatever bytes the sketch was read from, as long as `Sketch.new` gets 16 bytes and a capacity of at least 1, and `sample` a size that isn't negative. This doesn't limit a call's time, or rule out running out of memory.
+- No call panics or runs forever, whatever bytes the sketch was read from, as long as `Sketch.new` gets 16 bytes and a capacity of at least 1, `shrunk` a capacity of at least 1, and `sample` a size that isn't negative. This doesn't limit a call's time, or rule out running out of memory.
 
 The laws about several calls are in proved.stet.
 
@@ -192,4 +198,4 @@ The laws about several calls are in proved.stet.
 
 **Where the proofs stop:** a wrong list can still match a fingerprint, by chance. The chances above are worked out by hand, and 2^-58 is too small to test. The proofs would also allow every level that isn't empty to count as crowded.
 
-**Only tested:** that solving the sums finds the survivors whenever a level has no more than `capacity`, and so that queries agree with a Map of the counts; that draws are uniform and fail no more often than stated; that damage makes the checksum differ, and doesn't let a new save pass as an old one; that the old layout is what earlier releases wrote; that old saves give no wrong answer if they're cut short or have one bit or one total changed; and that the hashes, the default capacity and the saved layouts don't change. test/millions.stet samples five million survivors, test/full_level.stet recovers a level of 512, and test/too_large.stet refuses a capacity of 100,000 in under 20 MB.
+**Only tested:** that solving the sums finds the survivors whenever a level has no more than `capacity`, and so that queries agree with a Map of the counts; that exact advice is the smallest capacity that would do; that draws are uniform and fail no more often than stated; that estimates and their advice meet the stated chances, with real seeds for up to 10,000 keys and with simulated levels for up to 2^55 (advice from real seeds is tried at 100 keys); that damage makes the checksum differ, and doesn't let a new save pass as an old one; that the old layout is what earlier releases wrote; that old saves give no wrong answer if they're cut short or have one bit or one total changed; and that the hashes, the default capacity and the saved layouts don't change. test/millions.stet samples five million survivors, test/full_level.stet recovers a level of 512, and test/too_large.stet refuses a capacity of 100,000 in under 20 MB.

@@ -84,6 +84,7 @@ pub fn Level.recover(self, seed: Seed) -> List<Survivor>? {
   }
 
   claim (result is some(survivors) and survivors.is_empty()) == @is_empty()
+  claim if result is some(survivors) { survivors.size <= @sums.size / 2 }
 
   terms = try power_sums.solve(@sums)
   var candidates = terms.map(term => {

@@ -65,6 +65,57 @@ pub fn subtracting_undoes_merging(edit sketch: Sketch, other: Sketch) {
   proof survivors.totals_decide_equality(sketch, old sketch)
 }
 
+pub fn shrinking_is_starting_smaller(
+  seed: Seed,
+  large: Capacity,
+  small: Capacity,
+  updates: [Update],
+) -> Bool {
+  require small <= large
+  claim succeeds and result
+
+  (large_start, small_start) = (Sketch.new(seed, large), Sketch.new(seed, small))
+  shrunk = after_updates(large_start, updates).shrunk(small)
+  direct = after_updates(small_start, updates)
+  prove every at in 0..level_count {
+    every slot in fingerprint_slot..2 * small {
+      effect(large_start, updates, at, slot) == effect(small_start, updates, at, slot)
+    }
+  }
+
+  proof survivors.totals_decide_equality(shrunk, direct)
+  shrunk == direct
+}
+
+pub fn a_larger_sketch_merges_as_if_shrunk(small: Sketch, large: Sketch) -> Bool {
+  proved require small.can_absorb(large)
+  claim succeeds and result
+
+  shrunk = large.shrunk(small.capacity)
+  var merged = copy small, merged_shrunk = copy small
+  merged.merge(large)
+  merged_shrunk.merge(shrunk)
+  proof survivors.totals_decide_equality(merged, merged_shrunk)
+
+  var subtracted = copy small, subtracted_shrunk = copy small
+  subtracted.subtract(large)
+  subtracted_shrunk.subtract(shrunk)
+  proof survivors.totals_decide_equality(subtracted, subtracted_shrunk)
+  merged == merged_shrunk and subtracted == subtracted_shrunk
+}
+
+pub fn comparing_uses_the_smaller_capacity(ours: Sketch, theirs: Sketch) -> Bool {
+  proved require ours.can_absorb(theirs) or theirs.can_absorb(ours)
+  claim succeeds and result
+
+  capacity = min(ours.capacity, theirs.capacity)
+  (small_ours, small_theirs) = (ours.shrunk(capacity), theirs.shrunk(capacity))
+  (difference, small_difference) = (ours.minus(theirs), small_ours.minus(small_theirs))
+  proof survivors.totals_decide_equality(difference, small_difference)
+  ours.differences(theirs) == small_ours.differences(small_theirs)
+    and ours.count_differences(theirs) == small_ours.count_differences(small_theirs)
+}
+
 // Comparing loses nothing: it gives every example that a sketch of just the extra updates would.
 pub fn differences_recover_what_was_merged(theirs: Sketch, extra: Sketch) -> Bool {
   proved require theirs.matches(extra)
@@ -92,9 +143,7 @@ pub fn differences_ignore_what_is_shared(
   base = after_updates(empty, shared)
   (ours, theirs) = (after_updates(base, only_ours), after_updates(base, only_theirs))
   (ours_alone, theirs_alone) = (after_updates(empty, only_ours), after_updates(empty, only_theirs))
-  var with_shared = copy ours, without_shared = copy ours_alone
-  with_shared.subtract(theirs)
-  without_shared.subtract(theirs_alone)
+  (with_shared, without_shared) = (ours.minus(theirs), ours_alone.minus(theirs_alone))
   prove every at in 0..level_count {
     every slot in fingerprint_slot..2 * capacity {
       with_shared.total(at, slot) == without_shared.total(at, slot)

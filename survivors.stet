@@ -324,12 +324,29 @@ pub fn Sketch.differences(self, other: Sketch) -> Recovery fails Mismatch {
 // Returns how many keys survive, whatever their counts. That's exact if `recover` would be
 // complete, and otherwise an estimate. It takes as long as `recover` does.
 pub fn Sketch.count_survivors(self) -> Tally {
-  Tally.of_levels(List.filled_by(level_count, at => @recover_level(at)?.size), @capacity)
+  claim answers(result, @recover(), @capacity)
+
+  // Exact advice is the most keys that any level gave back, or 1.
+  claim if result.keys is :exact(_) {
+    (every at in 0..level_count { (@recover_level(at) else []).size <= result.advice })
+      and (result.advice == 1
+        or any at in 0..level_count { (@recover_level(at) else []).size == result.advice })
+  }
+
+  sizes = List<Size?>.filled_by(level_count, at => @recover_level(at)?.size)
+  proof sizes_add_up(self, sizes, 0)
+  Tally.of_levels(sizes, @capacity)
 }
 
 // Returns how many keys have different net counts. That's exact if `differences` would be complete,
 // and otherwise an estimate.
 pub fn Sketch.count_differences(self, other: Sketch) -> Tally fails Mismatch {
+  claim fails == (@seed != other.seed)
+  claim (fails :different_seeds) == (@seed != other.seed)
+  claim if succeeds {
+    answers(result, @differences(other), min(@capacity, other.capacity))
+  }
+
   @minus(other).count_survivors()
 }
 
@@ -351,6 +368,7 @@ fn Sketch.recover_level(self, at: Int) -> List<Survivor>? {
   }
 
   claim (result is some(found) and found.is_empty()) == @levels[at].is_empty()
+  claim if result is some(found) { found.size <= @capacity }
 
   found = try @levels[at].recover(@seed)
   if found.all(survivor => level_of(@seed, survivor.key) == at) { found } else { none }
@@ -441,9 +459,13 @@ internal spec fn Sketch.matches(self, other: Sketch) -> Bool {
   @seed == other.seed and @capacity == other.capacity
 }
 
+internal spec fn Sketch.can_absorb(self, other: Sketch) -> Bool {
+  @seed == other.seed and @capacity <= other.capacity
+}
+
 // Whether the other sketch has all of this one's totals, and perhaps more.
 internal spec fn Sketch.is_part_of(self, other: Sketch) -> Bool {
-  @seed == other.seed and @capacity <= other.capacity and every at in 0..level_count {
+  @can_absorb(other) and every at in 0..level_count {
     every slot in fingerprint_slot..2 * @capacity { @total(at, slot) == other.total(at, slot) }
   }
 }
@@ -452,6 +474,17 @@ internal spec fn Sketch.total(self, at: Int, slot: Int) -> Int {
   require 0 <= at < level_count
 
   @levels[at].total(slot)
+}
+
+// Whether a tally is exact just when a recovery is complete, and is consistent with what it found.
+spec fn answers(answer: Tally, recovery: Recovery, capacity: Int) -> Bool {
+  match answer.keys {
+    :exact(count) =>
+      recovery is :complete(all) and count == all.size and 1 <= answer.advice <= capacity
+    :estimate(range) => recovery is :partial(examples)
+      and max(capacity, examples.size) < range.low <= range.likely <= range.high
+      and answer.advice > capacity
+  }
 }
 
 // What adding a key once adds to a slot of a level.

@@ -22,6 +22,12 @@ const surprise = 6.0
 
 pub fn Tally.of_levels(sizes: [Size?], capacity: Capacity) -> Tally {
   require sizes.size <= 64
+  claim (result.keys is :exact(_)) == every size in sizes { size is not none }
+  claim match result.keys {
+    :exact(count) => count == known_keys(sizes) and result.advice == exact_advice(sizes)
+    :estimate(range) => known_keys(sizes) + capacity < range.low <= range.likely <= range.high
+      and result.advice > capacity
+  }
 
   match sizes.find_last_where(size => size is none) {
     none => Tally { keys: :exact(fewest_keys(sizes, capacity)), advice: exact_advice(sizes) }
@@ -34,6 +40,9 @@ pub fn Tally.of_levels(sizes: [Size?], capacity: Capacity) -> Tally {
 
 // A capacity lists everything just when it holds the fullest level.
 fn exact_advice(sizes: [Size?]) -> Int {
+  claim result >= 1 and every size in sizes { (size else 0) <= result }
+  claim result == 1 or any size in sizes { size == result }
+
   var advice = 1
   for size in sizes {
     if size is some(known) { advice = max(advice, known) }
@@ -52,6 +61,11 @@ fn room_for(key_count: Int) -> Int {
 // The fewest keys that these levels can hold, which is just what they hold if none is crowded.
 fn fewest_keys(sizes: [Size?], capacity: Capacity) -> Int {
   require sizes.size <= 64
+  claim if sizes.has(none) {
+    result > known_keys(sizes) + capacity
+  } else {
+    result == known_keys(sizes)
+  }
 
   sizes.sum(size => fewest_in_level(size, capacity))
 }
@@ -97,3 +111,5 @@ fn estimate(sizes: [Size?], capacity: Capacity, last_crowded: Size) -> Estimate 
 // most e^-surprise. So that one chance covers every sample, even one that's chosen by looking.
 // Fixing the number of keys at most doubles it, since more keys only ever make a sample larger.
 fn bound_on_mean(seen: F64, tilt: F64) -> F64 { (tilt * seen - surprise) / tilt.expm1() }
+
+pub spec fn known_keys(sizes: [Size?]) -> Int { sizes.sum(size => size else 0) }

@@ -49,6 +49,16 @@ proof fn found_only_grows(sketch: Sketch, from: Int) {
   if from < level_count { found_only_grows(sketch, from + 1) }
 }
 
+// The levels' sizes add up to the number of keys that they give back.
+proof fn sizes_add_up(sketch: Sketch, sizes: [Size?], from: Int) {
+  require 0 <= from <= level_count and sizes.size == level_count
+  require every at in 0..level_count { sizes[at] == sketch.recover_level(at)?.size }
+  decreases level_count - from
+  claim tally.known_keys(sizes[from..]) == sketch.found_from(from).size
+
+  if from < level_count { sizes_add_up(sketch, sizes, from + 1) }
+}
+
 internal proof fn totals_decide_equality(a: Sketch, b: Sketch) {
   require a.matches(b)
   require every at in 0..level_count {
