@@ -74,15 +74,8 @@ pub fn shrinking_is_starting_smaller(
   require small <= large
   claim succeeds and result
 
-  (large_start, small_start) = (Sketch.new(seed, large), Sketch.new(seed, small))
-  shrunk = after_updates(large_start, updates).shrunk(small)
-  direct = after_updates(small_start, updates)
-  prove every at in 0..level_count {
-    every slot in fingerprint_slot..2 * small {
-      effect(large_start, updates, at, slot) == effect(small_start, updates, at, slot)
-    }
-  }
-
+  shrunk = after_updates(Sketch.new(seed, large), updates).shrunk(small)
+  direct = after_updates(Sketch.new(seed, small), updates)
   proof survivors.totals_decide_equality(shrunk, direct)
   shrunk == direct
 }
