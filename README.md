@@ -198,4 +198,4 @@ The laws about several calls are in proved.stet.
 
 **Where the proofs stop:** a wrong list can still match a fingerprint, by chance. The chances above are worked out by hand, and 2^-58 is too small to test. The proofs would also allow every level that isn't empty to count as crowded.
 
-**Only tested:** that solving the sums finds the survivors whenever a level has no more than `capacity`, and so that queries agree with a Map of the counts; that exact advice is the smallest capacity that would do; that draws are uniform and fail no more often than stated; that estimates and their advice meet the stated chances, with real seeds for up to 10,000 keys and with simulated levels for up to 2^55 (advice from real seeds is tried at 100 keys); that damage makes the checksum differ, and doesn't let a new save pass as an old one; that the old layout is what earlier releases wrote; that old saves give no wrong answer if they're cut short or have one bit or one total changed; and that the hashes, the default capacity and the saved layouts don't change. test/millions.stet samples five million survivors, test/full_level.stet recovers a level of 512, and test/too_large.stet refuses a capacity of 100,000 in under 20 MB.
+**Only tested:** that solving the sums finds the survivors whenever a level has no more than `capacity`, and so that queries agree with a Map of the counts; that exact advice is the smallest capacity that would do; that draws are uniform and fail no more often than stated; that estimates and their advice meet the stated chances, with real seeds for up to 10,000 keys and with simulated levels for up to 2^55 (advice from real seeds is tried at 100 keys); that damage makes the checksum differ, and doesn't let a new save pass as an old one; that the old layout is what earlier releases wrote; that old saves give no wrong answer if they're cut short or have one bit or one total changed; and that the hashes, the default capacity and the saved layouts don't change. test/millions.stet samples and counts five million survivors, test/full_level.stet recovers and counts a level of 512, and test/too_large.stet refuses a capacity of 100,000 in under 20 MB.

@@ -3,7 +3,7 @@
 
 import random
 import siphash
-import survivors { Sketch, Survivor }
+import survivors { Sketch, Survivor, Tally }
 
 const capacity = 512
 const seed: [u8; 16] = [7; 16]
@@ -28,6 +28,9 @@ fn main() {
   for survivor in added { sketch.add(survivor.key, Int(survivor.count)) }
   by_rank = added.sorted_by(survivor => rank(survivor.key))
   if sketch.recover() != :complete(by_rank) { panic("a full level wasn't recovered") }
+  if sketch.count_survivors() != Tally { keys: :exact(capacity), advice: capacity } {
+    panic("a full level wasn't counted")
+  }
 
   sketch.add(key_in_level_0(edit rng))
   if sketch.recover() != :partial([]) { panic("a crowded level wasn't refused") }

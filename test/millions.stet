@@ -1,5 +1,5 @@
-// Draws from five million survivors, which only the sparse levels can do, and then finds the few
-// that are left once the rest have been removed.
+// Draws from five million survivors and counts them, which only the sparse levels can do, and then
+// finds the few that are left once the rest have been removed.
 
 import survivors { Sketch, Survivor }
 
@@ -14,6 +14,9 @@ fn main() {
   if sketch.sample(3) != lowest.map(key => Survivor { key, count: 1 }) {
     panic("the sample isn't the survivors with the lowest ranks")
   }
+
+  :estimate(range) = sketch.count_survivors().keys else panic("a crowded count claims to be exact")
+  if not (range.low <= key_count <= range.high <= 5 * range.low) { panic("the range is wrong") }
 
   sketch = Sketch.from_bytes(sketch.to_bytes())
   for key in sketch.capacity..key_count { sketch.remove(key) }
