@@ -1,7 +1,7 @@
 # Notes
 
 ## Open questions
-None.
+- Is it all right that asking about one key can fail? The ticket gives every key a count, and 0 if it's gone, but a sketch is too small to know that once many keys survive. Any number could then be wrong, so rules 3 and 5 win, and asking fails with `Crowded`, even for a key that was never added. With thousands of survivors or differences, that's so for most keys.
 
 ## Rules that must always hold
 1. Adding a key and then removing it leaves my sketch exactly as it was.
@@ -15,6 +15,8 @@ None.
 9. If I name a largest capacity, I never get a sketch above it.
 10. A shrunk sketch is exactly the sketch that I'd have had if I had used that capacity from the start.
 11. An estimate is never passed off as an exact count, and the chance that its range misses is stated.
+12. If recovering or comparing lists a key, asking about that key gives the same count.
+13. Asking about a key changes neither sketch.
 
 ## Other rules
 - A key that was removed more often than it was added survives, with a negative count. That's how a difference between two streams shows up.
@@ -22,6 +24,7 @@ None.
 - A seed that isn't 16 bytes, or a capacity below 1, is the caller's mistake, and panics. That goes for shrinking to a capacity below 1 too.
 - Shrinking to more than a sketch's own capacity is a failure and never a panic, however large the number, so any advice can be passed straight in.
 - Sketches with the same seed are compared at the smaller of their capacities. Merging and subtracting keep this sketch's capacity, and refuse another whose capacity is smaller.
+- Asking about one key, in one sketch or between two, takes no longer than recovering or comparing does.
 - A largest capacity below 1 isn't a mistake: every valid save is `TooLarge` for it.
 - Bytes that don't make a sketch are `Malformed` whatever the limit, even if they're old.
 - If both the seeds and the capacities differ, the refusal names the seeds.
