@@ -350,6 +350,13 @@ pub fn Sketch.count_differences(self, other: Sketch) -> Tally fails Mismatch {
   @minus(other).count_survivors()
 }
 
+// Returns one key's net count, which is 0 if it was never added or has canceled out. It fails if
+// the key's level is crowded, as it is for most keys once far more than the capacity survive.
+pub fn Sketch.net_count(self, key: Int) -> i128 fails Crowded {
+  found = @recover_level(level_of(@seed, key)) else fail Crowded {}
+  found.first_where(survivor => survivor.key == key)?.count else 0
+}
+
 // Returns a sketch of the keys whose counts differ, at the smaller of the two capacities.
 internal fn Sketch.minus(self, other: Sketch) -> Sketch fails Mismatch {
   var difference = @at_capacity(min(@capacity, other.capacity))

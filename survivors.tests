@@ -216,6 +216,17 @@ fn expect_right_tally(answer: Tally, counts: Map<Int, i128>, sketch: Sketch) {
   }
 }
 
+// What asking about a key should give, which is none if its level is crowded.
+fn expected_answer(key: Int, counts: Map<Int, i128>, sketch: Sketch) -> i128? {
+  sizes = level_sizes(counts.keys(), sketch)
+  if sizes[level_of(sketch.seed, key)] > sketch.capacity { return none }
+  counts.get(key) else 0
+}
+
+fn asked(sketch: Sketch, key: Int) -> i128? {
+  sketch.net_count(key) catch Crowded(_) { none }
+}
+
 test "differences agree with a Map" (
   seed: Int,
   common: List<Update>,
@@ -805,4 +816,68 @@ test "a second round at the advised capacity lists every difference" {
   }
 
   expect listed >= 18
+}
+
+test "in an empty sketch, any key has a count of 0" {
+  expect Sketch.new(pinned_seed).net_count(each(0, -1, Int.max_value())) == 0
+}
+
+test "a key's count is given by a sketch that was merged, shrunk or saved, and nothing changes" {
+  var built = Sketch.new(pinned_seed)
+  for _ in 0..3 { built.add(7) }
+  for _ in 0..2 { built.remove(8) }
+  built.add(9)
+  built.remove(9)
+
+  var merged = of_counts(pinned_seed, 16, [(7, 1), (9, 1)])
+  merged.merge(of_counts(pinned_seed, 32, [(7, 2), (8, -2), (9, -1)]))
+  sketch = each(
+    built,
+    merged,
+    built.shrunk(2),
+    Sketch.from_bytes(built.to_bytes()),
+    Sketch.from_bytes(old_bytes(built)),
+  )
+
+  before = sketch.to_bytes()
+  expect [7, 8, 9, 10].map(key => sketch.net_count(key)) == [3, -2, 0, 0]
+  expect sketch.to_bytes() == before
+}
+
+test "a key's count may be too large for an Int" {
+  var sketch = Sketch.new(pinned_seed)
+  for _ in 0..2 { sketch.add(Int.min_value(), Int.max_value()) }
+  expect sketch.net_count(Int.min_value()) == 18_446_744_073_709_551_614
+}
+
+test "keys that are left have their counts, and the many that canceled out have 0" {
+  sketch = twenty_keys_left_of_many()
+  expect [0, 19, 20, 99_999].map(key => sketch.net_count(key)) == [1, 1, 0, 0]
+}
+
+test "among many survivors, only the keys of the sparse levels have an answer" {
+  sketch = with_keys(with_keys(Sketch.new(pinned_seed), 100_000), 100_000)
+  expect sketch.draw() == Survivor { key: 14_301, count: 2 }
+  expect sketch.net_count(14_301) == 2
+  :partial(examples) = sketch.recover() else panic("100,000 keys survive")
+  for example in examples { expect sketch.net_count(example.key) == example.count }
+  expect sketch.net_count(first_keys[20]) == 0
+
+  // The sketch can't tell a key that survives from one that was never added.
+  expect sketch.net_count(0) fails Crowded {}
+  expect sketch.net_count(-1) fails Crowded {}
+}
+
+test "one key's count agrees with a Map" (
+  seed: Int,
+  large: List<Update>,
+  small: List<SmallUpdate>,
+  stranger: Int,
+) {
+  updates = large + small.map(update => Update { key: update.key, count: update.count })
+  counts = net_counts(updates)
+  sketch = sketch_of(updates, seed, each(1, 4))
+  for key in Set.of(updates.map(update => update.key) + [stranger]) {
+    expect asked(sketch, key) == expected_answer(key, counts, sketch)
+  }
 }
