@@ -25,6 +25,7 @@
 - Shrinking to more than a sketch's own capacity is a failure and never a panic, however large the number, so any advice can be passed straight in.
 - Sketches with the same seed are compared at the smaller of their capacities. Merging and subtracting keep this sketch's capacity, and refuse another whose capacity is smaller.
 - Asking about one key, in one sketch or between two, takes no longer than recovering or comparing does.
+- If recovering or comparing would give `:partial([])`, asking about any key fails with `Crowded`, even if its level is empty. An old save with a damaged seed looks just like that, and a 0 from it could be wrong.
 - A largest capacity below 1 isn't a mistake: every valid save is `TooLarge` for it.
 - Bytes that don't make a sketch are `Malformed` whatever the limit, even if they're old.
 - If both the seeds and the capacities differ, the refusal names the seeds.

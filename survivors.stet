@@ -351,10 +351,23 @@ pub fn Sketch.count_differences(self, other: Sketch) -> Tally fails Mismatch {
 }
 
 // Returns one key's net count, which is 0 if it was never added or has canceled out. It fails if
-// the key's level is crowded, as it is for most keys once far more than the capacity survive.
+// the key's level is crowded, as it is for most keys once far more than the capacity survive, and
+// for every key if `recover` would give `:partial([])`.
 pub fn Sketch.net_count(self, key: Int) -> i128 fails Crowded {
   found = @recover_level(level_of(@seed, key)) else fail Crowded {}
+  if found.is_empty() and not @fits_seed() { fail Crowded {} }
   found.first_where(survivor => survivor.key == key)?.count else 0
+}
+
+// Whether some level's keys check under this seed, or there are no keys. An old save's seed may be
+// damaged, and then sends a key to the wrong level, which still checks if it's empty.
+fn Sketch.fits_seed(self) -> Bool {
+  // The sparse levels are the quickest to recover.
+  for at in reverse 0..level_count {
+    if not @levels[at].is_empty() and @recover_level(at) is not none { return true }
+  }
+
+  @is_empty()
 }
 
 // Returns a sketch of the keys whose counts differ, at the smaller of the two capacities.

@@ -216,10 +216,11 @@ fn expect_right_tally(answer: Tally, counts: Map<Int, i128>, sketch: Sketch) {
   }
 }
 
-// What asking about a key should give, which is none if its level is crowded.
+// What asking about a key should give: none if its level is crowded, or if every used level is.
 fn expected_answer(key: Int, counts: Map<Int, i128>, sketch: Sketch) -> i128? {
   sizes = level_sizes(counts.keys(), sketch)
   if sizes[level_of(sketch.seed, key)] > sketch.capacity { return none }
+  if counts.size > 0 and sizes.all(size => size == 0 or size > sketch.capacity) { return none }
   counts.get(key) else 0
 }
 
@@ -311,6 +312,7 @@ test "old bytes that are cut short, or have one bit changed, give no wrong answe
   encoded[at] ^= each(1, 0x80)
   damaged = Sketch.from_bytes(encoded) catch _ { return }
   expect damaged.recover() is :partial(found) and are_distinct_and_true(found, net_counts(updates))
+  for update in updates { expect asked(damaged, update.key) is none | some(-5) }
 }
 
 test "a saved sum that's outside the field is refused" {
@@ -408,6 +410,9 @@ test "damage to any one saved total is noticed, and spares the other levels" {
     sketch.recover().survivors().filter(survivor => level_of(sketch.seed, survivor.key) != at)
   expect damaged.recover() == :partial(spared)
   expect damaged.sample(4) fails Crowded {}
+  for key_at, key in first_keys[..5] {
+    expect asked(damaged, key) == if key_at == at { none } else { asked(sketch, key) }
+  }
 }
 
 // Each of these levels still matches its own fingerprint.
@@ -421,6 +426,7 @@ test "a saved level that's in the wrong place counts as crowded" {
   damaged = Sketch.from_bytes(bytes.encode(Saved { seed: sketch.seed, levels: moved }))
   expect damaged.recover() == :partial(kept.map(key => Survivor { key, count: 1 }))
   expect damaged.draw() fails Crowded {}
+  expect damaged.net_count(first_keys[1]) fails Crowded {}
 }
 
 // A large sketch, and the same one without a key of its densest level and a key of a sparse one.
@@ -880,4 +886,19 @@ test "one key's count agrees with a Map" (
   for key in Set.of(updates.map(update => update.key) + [stranger]) {
     expect asked(sketch, key) == expected_answer(key, counts, sketch)
   }
+}
+
+test "an old save with a damaged seed doesn't say that a survivor is gone" {
+  var encoded = old_bytes(sketch_of_seven(3))
+  encoded[encoded.size - each(1..=seed_size)] ^= 1
+  expect Sketch.from_bytes(encoded).net_count(7) fails Crowded {}
+}
+
+test "an empty level gives 0 as long as a denser or a sparser one gives back a key" {
+  var sketch = of_counts(pinned_seed, 1, [(0, 1), (1, 1)])
+  expect sketch.recover() == :partial([])
+  expect sketch.net_count(first_keys[2]) fails Crowded {}
+
+  sketch.add(first_keys[each(1, 3)])
+  expect sketch.net_count(first_keys[2]) == 0
 }
