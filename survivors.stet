@@ -370,6 +370,12 @@ fn Sketch.fits_seed(self) -> Bool {
   @is_empty()
 }
 
+// Returns this sketch's net count for one key minus the other's, so it's 0 where they agree. Like
+// `differences`, it works at the smaller capacity, and only keys that differ can crowd a level.
+pub fn Sketch.net_difference(self, other: Sketch, key: Int) -> i128 fails Mismatch | Crowded {
+  @minus(other).net_count(key)
+}
+
 // Returns a sketch of the keys whose counts differ, at the smaller of the two capacities.
 internal fn Sketch.minus(self, other: Sketch) -> Sketch fails Mismatch {
   var difference = @at_capacity(min(@capacity, other.capacity))

@@ -240,6 +240,10 @@ test "differences agree with a Map" (
   (first, second) = (sketch_of(common + ours, seed), sketch_of(theirs + common, seed))
   expect_right(first.differences(second), counts, 3)
   expect_right_tally(first.count_differences(second), counts, first)
+  for key in Set.of((common + ours + theirs).map(update => update.key)) {
+    answer: i128? = first.net_difference(second, key) catch Crowded(_) { none }
+    expect answer == expected_answer(key, counts, first)
+  }
 }
 
 test "answers agree with a Map" (seed: Int, large: List<Update>, small: List<SmallUpdate>) {
@@ -901,4 +905,43 @@ test "an empty level gives 0 as long as a denser or a sparser one gives back a k
 
   sketch.add(first_keys[each(1, 3)])
   expect sketch.net_count(first_keys[2]) == 0
+}
+
+fn with_many_shared_keys(smaller_seed: [u8]) -> (Sketch, Sketch) {
+  var pair = larger_and_smaller(smaller_seed)
+  for key in 1000..10_000 {
+    pair.0.add(key)
+    pair.1.add(key)
+  }
+
+  pair
+}
+
+test "one key's difference is given either way round, however much is shared" {
+  (larger, smaller) = with_many_shared_keys(pinned_seed)
+  before = (larger.to_bytes(), smaller.to_bytes())
+  keys = [1, 2, 3, 4, 1000]
+  expect keys.map(key => larger.net_difference(smaller, key)) == [1, 4, -1, 0, 0]
+  expect keys.map(key => smaller.net_difference(larger, key)) == [-1, -4, 1, 0, 0]
+  expect (larger.to_bytes(), smaller.to_bytes()) == before
+
+  received = Sketch.from_bytes(each(smaller.to_bytes(), old_bytes(smaller)))
+  expect larger.net_difference(received, 2) == 4
+}
+
+test "asking about one key is refused for another seed, either way round" {
+  (larger, smaller) = with_many_shared_keys("fedcba9876543210")
+  expect larger.net_difference(smaller, 1) fails Mismatch.different_seeds
+  expect smaller.net_difference(larger, 1) fails Mismatch.different_seeds
+}
+
+// Keys 0 and 1 share level 0, and key 2 is in level 1.
+test "one key's difference is worked out at the smaller capacity" {
+  ours = with_keys(Sketch.new(pinned_seed), 3)
+  expect ours.net_difference(Sketch.new(pinned_seed, 2), 0) == 1
+
+  smallest = Sketch.new(pinned_seed, 1)
+  expect ours.net_difference(smallest, 0) fails Crowded {}
+  expect smallest.net_difference(ours, 0) fails Crowded {}
+  expect ours.net_difference(smallest, 2) == 1
 }
