@@ -5,6 +5,17 @@ import survivors { Capacity, Sketch }
 
 const key_count = 5_000_000
 
+fn slowest_question(sketch: Sketch) -> Duration {
+  var slowest = 0s
+  for key in 0..100 {
+    start = Clock.monotonic()
+    _ = sketch.net_count(key) catch _ {}
+    slowest = max(slowest, Clock.monotonic() - start)
+  }
+
+  slowest
+}
+
 fn print_query_times(sketch: Sketch) {
   start = Clock.monotonic()
   drawn = sketch.draw() else panic("some keys survive")
@@ -16,6 +27,7 @@ fn print_query_times(sketch: Sketch) {
 
   recovery_time = Clock.monotonic() - drawn_at
   Console.print("  drew {drawn.key} in {drawn_at - start}, recovered {outcome} in {recovery_time}")
+  Console.print("  asked about a key in at most {slowest_question(sketch)}")
 }
 
 fn measure(capacity: Capacity) {

@@ -32,6 +32,10 @@ fn main() {
     panic("a full level wasn't counted")
   }
 
+  if Sketch.new(seed, capacity).net_difference(sketch, added[0].key) != -added[0].count {
+    panic("a key in a full level differs by the wrong count")
+  }
+
   sketch.add(key_in_level_0(edit rng))
   if sketch.recover() != :partial([]) { panic("a crowded level wasn't refused") }
 }

@@ -18,9 +18,12 @@ fn main() {
   :estimate(range) = sketch.count_survivors().keys else panic("a crowded count claims to be exact")
   if not (range.low <= key_count <= range.high <= 5 * range.low) { panic("the range is wrong") }
 
+  if sketch.net_count(lowest[0]) != 1 { panic("a sampled key has the wrong count") }
+
   sketch = Sketch.from_bytes(sketch.to_bytes())
   for key in sketch.capacity..key_count { sketch.remove(key) }
   :complete(found) = sketch.recover() else panic("the last survivors weren't all recovered")
   expected = List.filled_by(sketch.capacity, key => Survivor { key, count: 1 })
   if found.sorted_by(survivor => survivor.key) != expected { panic("the wrong keys survived") }
+  if sketch.net_count(lowest[0]) != 0 { panic("a key that's gone still has a count") }
 }
