@@ -354,6 +354,19 @@ pub fn Sketch.count_differences(self, other: Sketch) -> Tally fails Mismatch {
 // the key's level is crowded, as it is for most keys once far more than the capacity survive, and
 // for every key if `recover` would give `:partial([])`.
 pub fn Sketch.net_count(self, key: Int) -> i128 fails Crowded {
+  claim if succeeds { agrees_on_key(@recover(), key, result) }
+  claim fails == (@recover_level(level_of(@seed, key)) is none or @recover() == :partial([]))
+
+  // Whatever `recover` can tell about the key, so can this.
+  claim if settles_key(@recover(), key) { succeeds }
+
+  // A key is only said to be gone if its level has nothing left over that could be that key.
+  claim if succeeds {
+    @is_explained_by(@recover().survivors(), level_of(@seed, key))
+  }
+
+  proof found_is_sound(self, 0)
+  proof found_has_level(self, 0, level_of(@seed, key))
   found = @recover_level(level_of(@seed, key)) else fail Crowded {}
   if found.is_empty() and not @fits_seed() { fail Crowded {} }
   found.first_where(survivor => survivor.key == key)?.count else 0
@@ -362,6 +375,10 @@ pub fn Sketch.net_count(self, key: Int) -> i128 fails Crowded {
 // Whether some level's keys check under this seed, or there are no keys. An old save's seed may be
 // damaged, and then sends a key to the wrong level, which still checks if it's empty.
 fn Sketch.fits_seed(self) -> Bool {
+  claim result == (@recover() != :partial([]))
+
+  proof found_is_sound(self, 0)
+
   // The sparse levels are the quickest to recover.
   for at in reverse 0..level_count {
     if not @levels[at].is_empty() and @recover_level(at) is not none { return true }
@@ -373,6 +390,16 @@ fn Sketch.fits_seed(self) -> Bool {
 // Returns this sketch's net count for one key minus the other's, so it's 0 where they agree. Like
 // `differences`, it works at the smaller capacity, and only keys that differ can crowd a level.
 pub fn Sketch.net_difference(self, other: Sketch, key: Int) -> i128 fails Mismatch | Crowded {
+  claim (fails Mismatch) == (@seed != other.seed)
+  claim (fails Mismatch.different_seeds) == (@seed != other.seed)
+  claim if succeeds { agrees_on_key(@differences(other), key, result) }
+  claim if @seed == other.seed and settles_key(@differences(other), key) { succeeds }
+
+  // They're only said to agree on a key if other keys account for the whole of its level.
+  claim if succeeds {
+    @differs_by(other, @differences(other).survivors(), level_of(@seed, key))
+  }
+
   @minus(other).net_count(key)
 }
 
@@ -511,6 +538,17 @@ spec fn answers(answer: Tally, recovery: Recovery, capacity: Int) -> Bool {
       and max(capacity, examples.size) < range.low <= range.likely <= range.high
       and answer.advice > capacity
   }
+}
+
+// Whether a key is listed with just this count, or isn't listed and the count is 0.
+spec fn agrees_on_key(recovery: Recovery, key: Int, count: i128) -> Bool {
+  (count == 0 or recovery.survivors().has(Survivor { key, count }))
+    and every survivor in recovery.survivors() { survivor.key != key or survivor.count == count }
+}
+
+// Whether a recovery shows what a key's count is, by listing either that key or every survivor.
+spec fn settles_key(recovery: Recovery, key: Int) -> Bool {
+  recovery is :complete(_) or any survivor in recovery.survivors() { survivor.key == key }
 }
 
 // What adding a key once adds to a slot of a level.

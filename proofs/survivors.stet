@@ -34,6 +34,17 @@ proof fn found_is_sound(sketch: Sketch, from: Int) {
   }
 }
 
+// Whatever a level gives back is in the joined list.
+proof fn found_has_level(sketch: Sketch, from: Int, at: Int) {
+  require 0 <= from <= at < level_count
+  decreases at - from
+  claim every survivor in (sketch.recover_level(at) else []) {
+    sketch.found_from(from).has(survivor)
+  }
+
+  if from < at { found_has_level(sketch, from + 1, at) }
+}
+
 // Going on to denser levels only adds to the end of what has been found.
 proof fn found_only_grows(sketch: Sketch, from: Int) {
   require 0 <= from <= level_count
