@@ -39,6 +39,8 @@ demo/main.stet finds the five mishandled sessions in a million, across three ser
 | `sample(size)` | Returns that many different random survivors, or all if there are fewer. It may fail with `Crowded`. |
 | `recover()` | Returns `:complete(all)` or `:partial(examples)`. Call `survivors()` on either for the list. |
 | `differences(other)` | The same, for the keys whose counts differ, each with this count minus the other's. |
+| `net_count(key)` | Returns one key's net count, which is 0 if it was never added or has canceled out. If many keys survive, it usually fails with `Crowded`. |
+| `net_difference(other, key)` | Returns this sketch's count for one key minus the other's, so 0 where they agree. If many keys differ, it usually fails with `Crowded`. |
 | `count_survivors()`, `count_differences(other)` | Returns a `Tally` of how many keys survive, or differ. Its `keys` is `:exact(n)` or `:estimate(range)`, and its `advice` is a capacity that would list them all. |
 | `merge(other)`, `subtract(other)` | Adds or removes all of another sketch's updates. |
 | `shrunk(capacity)` | Returns a copy at a capacity from 1 up to its own, and fails with `CannotGrow` above that. It's just the sketch that you'd have had at that capacity. |
@@ -49,6 +51,30 @@ demo/main.stet finds the five mishandled sessions in a million, across three ser
 Two sketches need the same seed, or these calls fail with a `Mismatch`. Comparing them gives the answer that it would if both had the smaller capacity. `merge` and `subtract` keep this sketch's capacity, so they accept a larger sketch, and fail with a `Mismatch` for a smaller one. To merge that in, shrink yours first.
 
 Every survivor is equally likely to be drawn, whatever its count. The seed makes the choice, so **drawing again gives the same key**. For several keys use `sample`, and for independent draws keep sketches with different seeds.
+
+## Asking about one key
+```stet
+import sketches/survivors { Sketch }
+
+fn describe(sessions: Sketch, session: Int) -> Text {
+  count = sessions.net_count(session) catch _ { return "Too many are open to tell." }
+  if count > 0 { "It's still open." } else { "It isn't open." }
+}
+
+fn main() {
+  var sessions = Sketch.new(Random.bytes(16))
+  for session in 0..100_000 { sessions.add(session) }
+  for session in 10..100_000 { sessions.remove(session) }
+  Console.print(describe(sessions, 7))  // It's still open.
+  Console.print(describe(sessions, 4711))  // It isn't open.
+}
+```
+
+`net_count` gives an i128, like a `Survivor`'s count. It always answers if `recover` would be complete or would list the key, and gives the same count. It takes no longer than `recover`, and changes nothing. `net_difference` is the same for `differences`, so the keys that two sketches agree on don't get in its way, however many there are.
+
+**`Crowded` doesn't mean 0.** It means that the sketch can't tell, because the key's level is crowded or no level gives back any key. That never happens while at most `capacity` keys survive, or differ. With many more it's the usual outcome, even for a key that was never added: at the default capacity, a sketch with n survivors can answer for about 23 keys in n. To ask about any key you like, use a capacity that would list them all, as `count_survivors` or `count_differences` advises.
+
+A count of 0 doesn't say whether a key was never added or has canceled out.
 
 ## Listing every difference
 Keep one large sketch on each server, send a small one, and learn from it how large a one to send next. This is demo/exchange.stet, which `stet run demo/exchange.stet` runs.
@@ -115,7 +141,7 @@ A seeded hash sends half of the keys to level 0, a quarter to level 1, and so on
 Those sums determine a level's survivors whenever it has no more than `capacity` of them. A query starts at the sparsest level, solves for the keys and counts, and accepts them only if they add up to the fingerprint.
 
 ## The chances
-**A query gives a wrong answer with a chance of at most 2^-58,** or about 3.5 in 10^18. That covers a wrong key, a wrong count, and wrongly saying that there are no more. A wrong list matches a level's fingerprint at most once in 2^64, and there are 64 levels.
+**A query gives a wrong answer with a chance of at most 2^-58,** or about 3.5 in 10^18. That covers a wrong key, a wrong count (even 0), and wrongly saying that there are no more. A wrong list matches a level's fingerprint at most once in 2^64, and there are 64 levels.
 
 **A query may also be unable to answer, and then it says so.** That never happens while at most `capacity` keys survive. With more, `sample(size)` fails with a chance of at most
 
@@ -140,7 +166,7 @@ Those three come from simulation, where the worst numbers of keys gave 99, 100 a
 
 These chances are over the seed. They assume that SipHash-1-3 behaves like a random function, that far fewer than 2^63 keys survive, that net counts stay below 2^126 in magnitude, that any old saves were intact, that no save was forged, and that the updates depend on neither the seed nor the sketch's earlier answers. So don't drain a large sketch by removing each key that it draws, and don't show its bytes to anyone who may choose keys against it.
 
-With the default capacity and five million survivors, a draw takes about 0.1 ms, `recover()` about 15 ms, and `to_bytes()` gives about 13 KB. Recovery time grows with the square of the capacity, to about 9 s at 512. bench/main.stet measures these, for capacities up to 128.
+With the default capacity and five million survivors, a draw takes about 0.1 ms, `net_count` under 2 ms, `recover()` about 15 ms, and `to_bytes()` gives about 13 KB. Recovery time grows with the square of the capacity, to about 9 s at 512. bench/main.stet measures these, for capacities up to 128.
 
 ## Saves
 **`from_bytes` refuses a damaged save with `Malformed`, and the chance that damage passes is at most 2^-58.** That covers bytes that are changed, zeroed, left out, added, cut short or mixed with another save's. Each save has a 64-bit SipHash-2-4 checksum, which damage matches once in 2^64 if that hash behaves like a random function. **Deliberate forgery isn't covered,** since anyone can work out the checksum. Equal sketches give equal bytes.
@@ -150,7 +176,7 @@ A write that's cut short still loses the save that was there before, unless you 
 ### Old saves
 **Upgrade your readers before your writers.** Releases from before the checksum refuse the new saves, which are 9 bytes longer.
 
-**Their saves still read, as the same sketches, but damage to one can give a wrong answer that says it's `:complete`.** Only its layout is checked as it's read, and a query checks each level by itself. It treats one that was garbled or moved as crowded, but can't tell if one was emptied, left out or taken from another old save with the same seed. Merging passes any such damage on, and so does saving the sketch again.
+**Their saves still read, as the same sketches, but damage to one can give a wrong answer that says it's `:complete`, or a wrong count for a key that you ask about.** Only its layout is checked as it's read, and a query checks each level by itself. It treats one that was garbled or moved as crowded, but can't tell if one was emptied, left out or taken from another old save with the same seed. Merging passes any such damage on, and so does saving the sketch again.
 
 A damaged new save doesn't pass as an old one, even if it was being written over one. No old save starts with its first byte or ends with its last 17, and its levels are inverted so that a stretch of them doesn't fit into an old save. But if a write lands only a few bytes, inside an old save's numbers or seed, what's left is a damaged old save, with the limits above.
 
@@ -180,6 +206,12 @@ A valid save above the limit, old or new, fails with `TooLarge`, which has its `
 - Every count that comes back is below 2^126 in magnitude, so -1 is never given as 2^127 - 2, which has the same fingerprint.
 - The updates that two streams share have no effect on their `differences`. If you merge in a second sketch, the `differences` from before are exactly what that sketch's `recover` gives.
 
+**Asking about one key**
+- If `recover` or `differences` lists a key, `net_count` or `net_difference` answers, with the same count. For any other key an answer is 0, and there's always one if the list is complete.
+- They only answer, even with 0, if the listed keys account for the fingerprint of that key's level.
+- `net_count` fails exactly when the key's level counts as crowded, or `recover` gives `:partial([])`.
+- `net_difference` fails with a `Mismatch` exactly when the seeds differ, and otherwise acts just as it would if both sketches were shrunk to the smaller capacity.
+
 **Counting**
 - A count is exact just when `recover` or `differences` is complete, and is then the size of that list. Its advice is from 1 up to the capacity. For `count_survivors`, which `count_differences` calls, it's the most keys that any level gave back, or 1.
 - An estimate has `low <= likely <= high`, with `low` above both the capacity and the number of examples, and its advice is above the capacity. The proofs don't say that it's near the truth.
@@ -198,4 +230,4 @@ The laws about several calls are in proved.stet.
 
 **Where the proofs stop:** a wrong list can still match a fingerprint, by chance. The chances above are worked out by hand, and 2^-58 is too small to test. The proofs would also allow every level that isn't empty to count as crowded.
 
-**Only tested:** that solving the sums finds the survivors whenever a level has no more than `capacity`, and so that queries agree with a Map of the counts; that exact advice is the smallest capacity that would do; that draws are uniform and fail no more often than stated; that estimates and their advice meet the stated chances, with real seeds for up to 10,000 keys and with simulated levels for up to 2^55 (advice from real seeds is tried at 100 keys); that damage makes the checksum differ, and doesn't let a new save pass as an old one; that the old layout is what earlier releases wrote; that old saves give no wrong answer if they're cut short or have one bit or one total changed; and that the hashes, the default capacity and the saved layouts don't change. test/millions.stet samples and counts five million survivors, test/full_level.stet recovers and counts a level of 512, and test/too_large.stet refuses a capacity of 100,000 in under 20 MB.
+**Only tested:** that solving the sums finds the survivors whenever a level has no more than `capacity`, and so that queries agree with a Map of the counts; that exact advice is the smallest capacity that would do; that draws are uniform and fail no more often than stated; that estimates and their advice meet the stated chances, with real seeds for up to 10,000 keys and with simulated levels for up to 2^55 (advice from real seeds is tried at 100 keys); that damage makes the checksum differ, and doesn't let a new save pass as an old one; that the old layout is what earlier releases wrote; that old saves give no wrong answer if they're cut short or have one bit or one total changed; and that the hashes, the default capacity and the saved layouts don't change. test/millions.stet samples, counts and asks about five million survivors, test/full_level.stet recovers, counts and asks about a level of 512, and test/too_large.stet refuses a capacity of 100,000 in under 20 MB.
