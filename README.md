@@ -176,7 +176,7 @@ A write that's cut short still loses the save that was there before, unless you 
 ### Old saves
 **Upgrade your readers before your writers.** Releases from before the checksum refuse the new saves, which are 9 bytes longer.
 
-**Their saves still read, as the same sketches, but damage to one can give a wrong answer that says it's `:complete`, or a wrong count for a key that you ask about.** Only its layout is checked as it's read, and a query checks each level by itself. It treats one that was garbled or moved as crowded, but can't tell if one was emptied, left out or taken from another old save with the same seed. Merging passes any such damage on, and so does saving the sketch again.
+**Their saves still read, as the same sketches, but damage to one can give a wrong answer that says it's `:complete`, or a wrong count for a key that you ask about.** Only its layout is checked as it's read, and a query checks each level by itself. It treats one that was garbled or moved as crowded, but can't tell if one was emptied, left out or taken from another old save with the same seed. Merging passes any such damage on, and so does saving the sketch again. If its seed is damaged, queries find no keys at first, but after further updates they can give a key that's gone, or 0 for one that survives.
 
 A damaged new save doesn't pass as an old one, even if it was being written over one. No old save starts with its first byte or ends with its last 17, and its levels are inverted so that a stretch of them doesn't fit into an old save. But if a write lands only a few bytes, inside an old save's numbers or seed, what's left is a damaged old save, with the limits above.
 
@@ -199,21 +199,21 @@ A valid save above the limit, old or new, fails with `TooLarge`, which has its `
 - Level 0 gets the top half of the first hash's values, level 1 the next quarter, and so on through all 64 levels.
 
 **Queries**
-- A part isn't passed off as the whole. `recover` and `differences` only say `:complete`, and `sample` only returns fewer keys than you asked for, if the keys that they return account for every level's fingerprint.
+- A part isn't passed off as the whole, as far as the fingerprints can tell. `recover` and `differences` only say `:complete` if their keys account for every level's fingerprint. The same goes for a `sample` with fewer keys than you asked for.
 - `draw` returns none exactly when all the sums and fingerprints are 0, which is what `is_empty` says. `differences` returns `:complete([])` exactly when the two sketches are equal at the smaller capacity.
 - `differences` and `count_differences` refuse exactly when the seeds differ, and otherwise answer just as they would if both sketches were shrunk to the smaller capacity.
-- A sample is the start of the list that `recover` gives, which is in order of the first hash, and a draw is its first key. They never skip a crowded level, and they fail only if they need one.
-- Every count that comes back is below 2^126 in magnitude, so -1 is never given as 2^127 - 2, which has the same fingerprint.
-- The updates that two streams share have no effect on their `differences`. If you merge in a second sketch, the `differences` from before are exactly what that sketch's `recover` gives.
+- A sample is the start of the list that `recover` gives, which is in order of the first hash, and a draw is its first key. A sample or a draw never skips a crowded level, and fails only if it needs one.
+- Every count that comes back is below 2^126 in magnitude, so -1 is never given as 2^127 - 2, which has the same fingerprint. A count or a difference that's really larger wraps around.
+- The updates that two streams share have no effect on their `differences`. If you merge in a second sketch of the same capacity, the `differences` between the result and the original are exactly what the second sketch's `recover` gives.
 
 **Asking about one key**
-- If `recover` or `differences` lists a key, `net_count` or `net_difference` answers, with the same count. For any other key an answer is 0, and there's always one if the list is complete.
+- If `recover` or `differences` lists a key, `net_count` or `net_difference` answers, with the same count. For a key that isn't listed, they give 0 or fail with `Crowded`. They never fail with it if the list is complete.
 - They only answer, even with 0, if the listed keys account for the fingerprint of that key's level.
 - `net_count` fails exactly when the key's level counts as crowded, or `recover` gives `:partial([])`.
 - `net_difference` fails with a `Mismatch` exactly when the seeds differ, and otherwise acts just as it would if both sketches were shrunk to the smaller capacity.
 
 **Counting**
-- A count is exact just when `recover` or `differences` is complete, and is then the size of that list. Its advice is from 1 up to the capacity. For `count_survivors`, which `count_differences` calls, it's the most keys that any level gave back, or 1.
+- A count is exact just when `recover` or `differences` is complete, and is then the size of that list. Its advice is then from 1 up to the capacity. For `count_survivors`, that advice is the number of keys in the fullest level, or 1 if there are none.
 - An estimate has `low <= likely <= high`, with `low` above both the capacity and the number of examples, and its advice is above the capacity. The proofs don't say that it's near the truth.
 
 **Saves**
@@ -228,6 +228,16 @@ The laws about several calls are in proved.stet.
 
 **Checked on every call:** the keys that a level gives back belong in that level, are all different, have counts other than 0, and add up to its fingerprint. A level that fails this check counts as crowded. It's proved that `draw`, `sample`, `recover` and `differences` return no key that hasn't passed it, and that the fingerprint is the one that your updates add up to.
 
-**Where the proofs stop:** a wrong list can still match a fingerprint, by chance. The chances above are worked out by hand, and 2^-58 is too small to test. The proofs would also allow every level that isn't empty to count as crowded.
+**Where the proofs stop:** they check answers against the fingerprints that the sketch holds. A wrong list can still match one by chance, and a forged save or a damaged old one can hold the wrong fingerprints. The chances above are worked out by hand, and 2^-58 is too small to test. It isn't proved that a level ever gives its keys back: the proofs would allow every level that isn't empty to count as crowded.
 
-**Only tested:** that solving the sums finds the survivors whenever a level has no more than `capacity`, and so that queries agree with a Map of the counts; that exact advice is the smallest capacity that would do; that draws are uniform and fail no more often than stated; that estimates and their advice meet the stated chances, with real seeds for up to 10,000 keys and with simulated levels for up to 2^55 (advice from real seeds is tried at 100 keys); that damage makes the checksum differ, and doesn't let a new save pass as an old one; that the old layout is what earlier releases wrote; that old saves give no wrong answer if they're cut short or have one bit or one total changed; and that the hashes, the default capacity and the saved layouts don't change. test/millions.stet samples, counts and asks about five million survivors, test/full_level.stet recovers, counts and asks about a level of 512, and test/too_large.stet refuses a capacity of 100,000 in under 20 MB.
+**Only tested:**
+- A level with no more than `capacity` survivors gives them all back, so queries agree with a Map of the counts.
+- Exact advice is the smallest capacity that would do.
+- Draws are uniform, and fail no more often than stated.
+- Estimates and their advice meet the stated chances. That's tried with real seeds for up to 10,000 keys (100 for advice), and with simulated levels for up to 2^55.
+- Damage makes the checksum differ, and doesn't let a new save pass as an old one.
+- The old layout is what earlier releases wrote.
+- An old save that's cut short is refused. One with a single bit or total changed gives no wrong answer straight after it's read, but it can after further updates (see "Old saves").
+- The hashes, the default capacity and the saved layouts don't change.
+
+test/millions.stet samples, counts and asks about five million survivors, test/full_level.stet recovers, counts and asks about a level of 512, and test/too_large.stet refuses a capacity of 100,000 in under 20 MB.
