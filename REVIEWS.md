@@ -21,3 +21,30 @@ The seed is `0123456789abcdef` and the capacity is 16, unless it says otherwise.
 
 ### The false sentence
 README.md called it proved that after merging in a second sketch, the `differences` from before are exactly what that sketch's `recover` gives. The claim only covers equal capacities. Merge keys 0 to 99 at capacity 64 into an empty sketch of capacity 16: `differences` is `:partial` with 27 keys, and the larger sketch's `recover` is `:complete` with 100. The program is right, so I corrected the sentence.
+
+## 2027-01-08, at dc542da
+**One small bug,** a panic that README.md rules out. The first gap below is likelier to hurt a user.
+
+### What I tried
+I looked where the review above didn't, from programs that took the package in with `stet add`.
+- The real code of two releases from before the checksum (c021bb5 and cccca42), on 300 streams. Their saves read as equal sketches, and the first gave the same lists as today's. The second refused the new saves. A tear at any byte between an old save and a later new one was refused, unless it left one of them whole. So were two saves in a row, a save with a newline added, and one inside another's header.
+- JavaScript, Wasm and native builds, on 200 streams with extreme keys and counts. Their bytes, lists and counts were the same. Sketches that were built in eight tasks merged to the known answer, and eight tasks could ask at once.
+- How close and narrow an estimate is, with about 14,000 real seeds, for 30 to 200,000 keys at capacities 1, 16 and 128. README.md's figures held, and so did its "23 keys in n".
+- Seven patterns of keys, such as squares, powers of two and timestamps, which all took about as long to recover. Asking about a key was always quicker. A 115 MB save at capacity 500,000 read back in about a second.
+- Saves that declare 2^55 items, nest a million deep or have an unknown field, which were all refused at once.
+- The largest sizes and capacities, using a sketch's answers to update it, and keys chosen against the seed. Those gave what follows.
+
+The seed is `0123456789abcdef` and the capacity is 16, unless it says otherwise.
+
+### Bug
+1. **`sample` panics for a size above 2^56.**
+   - **Input:** `add(7, 3)`, and then `sample(limit)`, where `limit` is read at run time and is 9,223,372,036,854,775,807, as someone might write for "no limit".
+   - **Right answer:** key 7 with a count of 3. README.md says that `sample` returns "all if there are fewer", and calls it proved that no call panics as long as `sample` gets "a size that isn't negative".
+   - **What it did:** it stopped with "not a valid Size" and exit code 101, in a release build too. So does 2^56 + 1, while 2^56 gives the right answer. If `Int.max_value()` is written in the source, the compiler refuses the call instead.
+   - `Sketch.new` panics in the same way for a capacity above 2^56, where README.md only asks for at least 1. That matters less, since no such sketch would fit in memory.
+
+### For the owner to decide
+1. **Once the listed differences are repaired, the estimate of what's left is far too low, with no warning.** Ours has keys 0 to 999, and theirs is empty. `differences` lists 27 keys, and `count_differences` gives 397 to 1,615. Add those 27 to theirs, so that 973 differ. Now it gives **139 to 337**, and advises a capacity of 200, where 489 is needed. Over 1,000 seeds, the range missed 998 times after the repair, and never before it. With 40 keys it missed 333 times. I don't count it as a bug, since README.md's chances assume that updates don't depend on earlier answers. But its only example of that is removing each key that's drawn, and repairing what was listed is the usual reason to compare two servers. Should README.md say so beside the exchange, and tell users to count before they repair, or to change the seed?
+2. **After that repair, the repaired keys can't be checked, and no more are listed.** In the same case, `net_difference` for key 179, the first one listed, fails with `Crowded` though the servers now agree on it. `differences` gives `:partial([])`. Asking failed for all 1,000 seeds, and for 882 of them with only 40 keys. It follows the rule in NOTES.md on `:partial([])`, which is there for old saves with a damaged seed. But neither sketch was ever saved, and checking a repaired record is the ticket's own example. Should that rule hold for these sketches too?
+3. **Anyone who has seen a save can hide keys completely,** since a save has the seed. At capacity 4, add these keys with these counts: 0: -52593750, 1: 85733890, 8: -583136125, 9: 616799898, 13: 33022836, 14: 194865390, 16: -514465611, 19: 194719850, 26: 213912292, 28: -189965412, 29: 134245056, 30: -172231450, 33: -96267600, 36: 243815754, 39: -124173644 and 43: 15718626. All 16 survive, but `is_empty` is true, `recover` gives `:complete([])`, and `net_count(0)` is 0. A short script found them in seconds. README.md warns against showing the bytes to anyone who may choose keys, but every peer in an exchange sees them.
+4. **4 KB of outside bytes can take 23 s, where README.md says 5 s.** Make an old save with one level, whose fingerprint is 1, and whose sums are a 1 and 1,970 zeros, twice over. It's 3,974 bytes, and `recover` took 23 s, against 5 s for random sums. `from_bytes_up_to` with a limit of 16 refuses it at once, as README.md advises.
