@@ -945,3 +945,38 @@ test "one key's difference is worked out at the smaller capacity" {
   expect smallest.net_difference(ours, 0) fails Crowded {}
   expect ours.net_difference(smallest, 2) == 1
 }
+
+// Makes up each of these differences in the sketch that was behind.
+fn repaired(take theirs: Sketch, differences: [Survivor]) -> Sketch {
+  for difference in differences { theirs.add(difference.key, Int(difference.count)) }
+  theirs
+}
+
+fn estimated(low: Int, likely: Int, high: Int, advice: Int) -> Tally {
+  Tally { keys: :estimate(Estimate { low, likely, high }), advice }
+}
+
+test "once every listed difference is repaired, the estimate has no upper end" {
+  (ours, empty) = (with_keys(Sketch.new(pinned_seed), 1000), Sketch.new(pinned_seed))
+  listed = ours.differences(empty).survivors()
+  expect listed.size == 27 and listed[0].key == 179
+  expect ours.count_differences(empty) == estimated(397, 864, 1615, 877)
+  expect ours.count_differences(repaired(empty, listed[..1])) == estimated(385, 832, 1567, 852)
+
+  theirs = repaired(empty, listed)
+  expect ours.differences(theirs) == :partial([])
+  expect ours.count_differences(theirs) == estimated(139, 272, Int.max_value(), Int.max_value())
+}
+
+fn without_listed(take sketch: Sketch) -> Sketch {
+  for survivor in sketch.recover().survivors() { sketch.remove(survivor.key, Int(survivor.count)) }
+  sketch
+}
+
+test "once every listed survivor is removed, the estimate has no upper end from capacity 8 up" {
+  sketch = with_keys(Sketch.new(pinned_seed, 8), 1000)
+  expect sketch.recover().survivors().size == 15
+  drained = without_listed(sketch)
+  expect drained.count_survivors() == estimated(110, 288, Int.max_value(), Int.max_value())
+  expect without_listed(sketch.shrunk(7)).count_survivors() == estimated(91, 256, 543, 311)
+}
