@@ -530,6 +530,7 @@ internal spec fn Sketch.total(self, at: Int, slot: Int) -> Int {
 }
 
 // Whether a tally is exact just when a recovery is complete, and is consistent with what it found.
+// From a capacity of 8 up, it sets no upper end unless some key was found.
 spec fn answers(answer: Tally, recovery: Recovery, capacity: Int) -> Bool {
   match answer.keys {
     :exact(count) =>
@@ -537,6 +538,9 @@ spec fn answers(answer: Tally, recovery: Recovery, capacity: Int) -> Bool {
     :estimate(range) => recovery is :partial(examples)
       and max(capacity, examples.size) < range.low <= range.likely <= range.high
       and answer.advice > capacity
+      and if capacity >= 8 and examples.is_empty() {
+        range.high == Int.max_value() and answer.advice == Int.max_value()
+      }
   }
 }
 

@@ -213,6 +213,9 @@ fn expect_right_tally(answer: Tally, counts: Map<Int, i128>, sketch: Sketch) {
     expect answer.keys is :estimate(range)
       and max(sketch.capacity, readable.sum()) < range.low <= range.likely <= range.high
     expect answer.advice > sketch.capacity
+    is_open = sketch.capacity >= 8 and readable.sum() == 0
+    expect answer.keys is :estimate(range) and (range.high == Int.max_value()) == is_open
+    expect (answer.advice == Int.max_value()) == is_open
   }
 }
 
@@ -979,4 +982,29 @@ test "once every listed survivor is removed, the estimate has no upper end from 
   drained = without_listed(sketch)
   expect drained.count_survivors() == estimated(110, 288, Int.max_value(), Int.max_value())
   expect without_listed(sketch.shrunk(7)).count_survivors() == estimated(91, 256, 543, 311)
+}
+
+type KeyTotal = Size where it <= 400
+
+// The keys that are left were chosen by the sketch's own answer, so no stated chance covers them.
+test "after a full repair, neither the range nor the advice falls short of what's left" (
+  seed: Int,
+  key_count: KeyTotal,
+) {
+  capacity = each(8, 9, 16)
+  (ours, empty) = (with_keys(seeded(seed, 16), key_count), seeded(seed, capacity))
+  listed = ours.differences(empty).survivors()
+  var left = net_counts(List.filled_by(key_count, key => Update { key, count: 1 }))
+  expect_right_tally(ours.count_differences(empty), left, empty)
+
+  for difference in listed { _ = left.swap_remove(difference.key) }
+  answer = ours.count_differences(repaired(empty, listed))
+  expect match answer.keys {
+    :exact(count) => count == left.size
+    :estimate(range) => left.size <= range.high
+  }
+
+  expect level_sizes(left.keys(), ours).all(size => size <= answer.advice)
+  expect_right_tally(answer, left, empty)
+  expect without_listed(ours.shrunk(capacity)).count_survivors() == answer
 }
