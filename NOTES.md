@@ -30,5 +30,6 @@
 - Bytes that don't make a sketch are `Malformed` whatever the limit, even if they're old.
 - If both the seeds and the capacities differ, the refusal names the seeds.
 - A level that's found to be damaged counts as crowded, so `Crowded`, `:partial` and an estimate can also mean damage, however few keys survive. Such an estimate may be far too high.
-- An estimate's numbers stop at the largest Int. Only damaged or forged bytes, or a stream that the chances don't cover, get that far.
+- An estimate's numbers stop at the largest Int. Unless it has no upper end, only damaged or forged bytes, or a stream that the chances don't cover, get that far.
+- An estimate with no upper end keeps the `low` and `likely` that it would have had with one. Between two sketches, it's the smaller capacity that has to be 8 or more.
 - The hashes and the default capacity stay the same between releases, and every saved layout still reads, so that old sketches still merge with new ones.

@@ -122,6 +122,10 @@ fn main() {
 
 Counting never fails for crowding, and each key counts once, whatever its net count. The count is exact just when `recover` or `differences` would be complete, and then the advice is the smallest capacity that would list those keys, or 1 if there are none. Otherwise it's an `Estimate`, with `low <= likely <= high`, and `low` and the advice are both above the capacity that it was worked out at. The advice is for this seed.
 
+**If `high` and the advice are `Int.max_value()`, the estimate has no upper end.** At least about `low` keys are left, but the sketch can't tell how many more, and `likely` may be far too low. You get that answer whenever the list would be `:partial([])` at a capacity of 8 or more, for survivors as well as differences. It usually means that you've repaired every key that was listed, since those were the sample that an estimate rests on. Otherwise it's as rare as a failed draw, or comes from a damaged old save. That advice isn't a capacity to build: go by a count from before the repair, send the whole sketch that you kept, or count with a new seed.
+
+**Count before you repair, or use a new seed.** Repairing only some of the listed keys still makes the estimate too low, and nothing warns of it. The same goes for repairing them all at a capacity below 8, or if more keys come to differ afterward. A new seed means replaying both streams into new sketches.
+
 **The second round** is usually at a capacity close to the number of differences. It takes about 34 bytes for each unit of capacity in each level that the sender uses, and a sender with n survivors uses about log2(n) + 1 levels. Shrinking, saving and reading take a few milliseconds, but listing takes time that grows with the square of the number of differences, or of the capacity if that's too small. bench/exchange.stet measures these, for streams that share a million keys. The first round there is 11 KB, and counting takes 2 to 6 ms.
 
 | Keys that differ | Advice | Second round | Listing them takes |
@@ -164,7 +168,7 @@ At the default capacity, for any number of keys:
 
 Those three come from simulation, where the worst numbers of keys gave 99, 100 and 69 seeds in 100. A larger capacity gives a closer range, and a smaller one a wider: `high` is typically 4 times `low` at 16, under twice at 128, and about 50 times at 1.
 
-These chances are over the seed. They assume that SipHash-1-3 behaves like a random function, that far fewer than 2^63 keys survive, that net counts stay below 2^126 in magnitude, that any old saves were intact, that no save was forged, and that the updates depend on neither the seed nor the sketch's earlier answers. So don't drain a large sketch by removing each key that it draws, and don't show its bytes to anyone who may choose keys against it.
+These chances are over the seed. They assume that SipHash-1-3 behaves like a random function, that far fewer than 2^63 keys survive, that net counts stay below 2^126 in magnitude, that any old saves were intact, that no save was forged, and that the updates depend on neither the seed nor the sketch's earlier answers. So they don't hold once you've repaired or removed keys because they were listed or drawn. Don't drain a large sketch that way, and don't show its bytes to anyone who may choose keys against it.
 
 With the default capacity and five million survivors, a draw takes about 0.1 ms, `net_count` under 2 ms, `recover()` about 15 ms, and `to_bytes()` gives about 13 KB. Recovery time grows with the square of the capacity, to about 9 s at 512. bench/main.stet measures these, for capacities up to 128.
 
@@ -215,6 +219,7 @@ A valid save above the limit, old or new, fails with `TooLarge`, which has its `
 **Counting**
 - A count is exact just when `recover` or `differences` is complete, and is then the size of that list. Its advice is then from 1 up to the capacity. For `count_survivors`, that advice is the number of keys in the fullest level, or 1 if there are none.
 - An estimate has `low <= likely <= high`, with `low` above both the capacity and the number of examples, and its advice is above the capacity. The proofs don't say that it's near the truth.
+- If the list would be `:partial([])` at a capacity of 8 or more, `high` and the advice are both the largest Int.
 
 **Saves**
 - Every sketch reads back from its bytes, and from the old layout too. Equal sketches give equal bytes.
@@ -235,6 +240,7 @@ The laws about several calls are in proved.stet.
 - Exact advice is the smallest capacity that would do.
 - Draws are uniform, and fail no more often than stated.
 - Estimates and their advice meet the stated chances. That's tried with real seeds for up to 10,000 keys (100 for advice), and with simulated levels for up to 2^55.
+- Repairing every listed key leaves an exact count, or from capacity 8 up an estimate with no upper end. Other estimates of ordinary streams have one.
 - Damage makes the checksum differ, and doesn't let a new save pass as an old one.
 - The old layout is what earlier releases wrote.
 - An old save that's cut short is refused. One with a single bit or total changed gives no wrong answer straight after it's read, but it can after further updates (see "Old saves").

@@ -323,6 +323,9 @@ pub fn Sketch.differences(self, other: Sketch) -> Recovery fails Mismatch {
 
 // Returns how many keys survive, whatever their counts. That's exact if `recover` would be
 // complete, and otherwise an estimate. It takes as long as `recover` does.
+//
+// If `recover` would give `:partial([])` at a capacity of 8 or more, the estimate has no upper end.
+// Removing only some of the keys that it lists makes the estimate too low, so count first.
 pub fn Sketch.count_survivors(self) -> Tally {
   claim answers(result, @recover(), @capacity)
 
@@ -339,7 +342,7 @@ pub fn Sketch.count_survivors(self) -> Tally {
 }
 
 // Returns how many keys have different net counts. That's exact if `differences` would be complete,
-// and otherwise an estimate.
+// and otherwise an estimate. As with `count_survivors`, count before repairing what was listed.
 pub fn Sketch.count_differences(self, other: Sketch) -> Tally fails Mismatch {
   claim fails == (@seed != other.seed)
   claim (fails :different_seeds) == (@seed != other.seed)

@@ -8,17 +8,23 @@ import ./level { Capacity }
 pub data Tally {
   keys: KeyCount,
   // A capacity that would list all of the keys, with this seed. With an exact count it's the
-  // smallest, and with an estimate it falls short for at most 1 seed in 100.
+  // smallest, and with an estimate it falls short for at most 1 seed in 100. It's the largest Int
+  // if the estimate has no upper end.
   advice: Int,
 }
 
 pub type KeyCount = exact(Int) | estimate(Estimate)
 
-// The true number is from `low` to `high`, for at least 99 seeds in 100.
+// The true number is from `low` to `high`, for at least 99 seeds in 100. If there's no upper end,
+// `high` is the largest Int.
 pub data Estimate { low: Int, likely: Int, high: Int }
 
 // Each bound on an estimate is wrong with a chance of at most 2 * e^-surprise, just under 1 in 200.
 const surprise = 6.0
+
+// From this capacity up, at most 1 seed in 511 leaves no level with a key to give back. Below it,
+// that's too common to be a sign that the keys were taken out.
+const min_telling_capacity = 8
 
 pub fn Tally.of_levels(sizes: [Size?], capacity: Capacity) -> Tally {
   require sizes.size <= 64
@@ -27,15 +33,29 @@ pub fn Tally.of_levels(sizes: [Size?], capacity: Capacity) -> Tally {
     :exact(count) => count == known_keys(sizes) and result.advice == exact_advice(sizes)
     :estimate(range) => known_keys(sizes) + capacity < range.low <= range.likely <= range.high
       and result.advice > capacity
+      and if capacity >= min_telling_capacity and known_keys(sizes) == 0 {
+        range.high == Int.max_value() and result.advice == Int.max_value()
+      }
   }
 
   match sizes.find_last_where(size => size is none) {
     none => Tally { keys: :exact(fewest_keys(sizes, capacity)), advice: exact_advice(sizes) }
     some(last_crowded) => {
       range = estimate(sizes, capacity, last_crowded)
-      Tally { keys: :estimate(range), advice: max(capacity + 1, room_for(range.high)) }
+      if may_be_drained(sizes, capacity) {
+        unlimited = Int.max_value()
+        Tally { keys: :estimate(Estimate { ..range, high: unlimited }), advice: unlimited }
+      } else {
+        Tally { keys: :estimate(range), advice: max(capacity + 1, room_for(range.high)) }
+      }
     }
   }
+}
+
+// Repairing every listed key empties the levels that aren't crowded. They're then no longer a
+// sample of the keys, and nothing else bounds the total from above.
+fn may_be_drained(sizes: [Size?], capacity: Capacity) -> Bool {
+  capacity >= min_telling_capacity and sizes.sum(size => size else 0) == 0
 }
 
 // A capacity lists everything just when it holds the fullest level.
