@@ -1008,3 +1008,35 @@ test "after a full repair, neither the range nor the advice falls short of what'
   expect_right_tally(answer, left, empty)
   expect without_listed(ours.shrunk(capacity)).count_survivors() == answer
 }
+
+test "each repaired key differs by 0, though no key is listed any more" {
+  (ours, empty) = (with_keys(Sketch.new(pinned_seed), 1000), Sketch.new(pinned_seed))
+  listed = ours.differences(empty).survivors()
+  var theirs = repaired(empty, listed)
+  expect listed.size == 27 and ours.differences(theirs) == :partial([])
+  for difference in listed {
+    expect ours.net_difference(theirs, difference.key) == 0
+    expect theirs.net_difference(ours, difference.key) == 0
+  }
+
+  expect ours.net_difference(theirs, 0) fails Crowded {}
+  theirs.add(179)
+  expect ours.net_difference(theirs, 179) == -1
+}
+
+// What the releases before the checksum wrote for key 7 at count 3, but with its seed's last byte
+// changed from f to d.
+fn old_save_with_damaged_seed() -> List<u8> {
+  var save = old_bytes(of_counts(pinned_seed, 16, [(7, 3)]))
+  save[save.size - 1] = 'd'
+  save
+}
+
+test "an old save with a damaged seed is crowded by itself, and isn't compared with the original" {
+  (damaged, intact) =
+    (Sketch.from_bytes(old_save_with_damaged_seed()), of_counts(pinned_seed, 16, [(7, 3)]))
+  expect damaged.net_count(7) fails Crowded {}
+  expect damaged.differences(intact) fails :different_seeds
+  expect damaged.net_difference(intact, 7) fails Mismatch.different_seeds
+  expect intact.net_difference(damaged, 7) fails Mismatch.different_seeds
+}
