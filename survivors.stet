@@ -398,6 +398,15 @@ pub fn Sketch.net_difference(self, other: Sketch, key: Int) -> i128 fails Mismat
   claim if succeeds { agrees_on_key(@differences(other), key, result) }
   claim if @seed == other.seed and settles_key(@differences(other), key) { succeeds }
 
+  // No other level can get in the way, so a key can still be checked once it has been repaired.
+  claim if @seed == other.seed {
+    (fails Crowded) == (@minus(other).recover_level(level_of(@seed, key)) is none)
+  }
+
+  claim if @seed == other.seed and @has_same_level(other, level_of(@seed, key)) {
+    succeeds and result == 0
+  }
+
   // They're only said to agree on a key if other keys account for the whole of its level.
   claim if succeeds {
     @differs_by(other, @differences(other).survivors(), level_of(@seed, key))
@@ -523,6 +532,15 @@ internal spec fn Sketch.can_absorb(self, other: Sketch) -> Bool {
 internal spec fn Sketch.is_part_of(self, other: Sketch) -> Bool {
   @can_absorb(other) and every at in 0..level_count {
     every slot in fingerprint_slot..2 * @capacity { @total(at, slot) == other.total(at, slot) }
+  }
+}
+
+// Whether a level's totals are the same in both sketches, as far as both keep them.
+spec fn Sketch.has_same_level(self, other: Sketch, at: Int) -> Bool {
+  require 0 <= at < level_count
+
+  every slot in fingerprint_slot..2 * min(@capacity, other.capacity) {
+    @total(at, slot) == other.total(at, slot)
   }
 }
 

@@ -219,12 +219,18 @@ fn expect_right_tally(answer: Tally, counts: Map<Int, i128>, sketch: Sketch) {
   }
 }
 
-// What asking about a key should give: none if its level is crowded, or if every used level is.
-fn expected_answer(key: Int, counts: Map<Int, i128>, sketch: Sketch) -> i128? {
+// What asking two sketches about a key should give: none just if its level is crowded.
+fn expected_difference(key: Int, counts: Map<Int, i128>, sketch: Sketch) -> i128? {
   sizes = level_sizes(counts.keys(), sketch)
   if sizes[level_of(sketch.seed, key)] > sketch.capacity { return none }
-  if counts.size > 0 and sizes.all(size => size == 0 or size > sketch.capacity) { return none }
   counts.get(key) else 0
+}
+
+// A single sketch also gives none if every used level is crowded.
+fn expected_answer(key: Int, counts: Map<Int, i128>, sketch: Sketch) -> i128? {
+  sizes = level_sizes(counts.keys(), sketch)
+  if counts.size > 0 and sizes.all(size => size == 0 or size > sketch.capacity) { return none }
+  expected_difference(key, counts, sketch)
 }
 
 fn asked(sketch: Sketch, key: Int) -> i128? {
@@ -245,7 +251,7 @@ test "differences agree with a Map" (
   expect_right_tally(first.count_differences(second), counts, first)
   for key in Set.of((common + ours + theirs).map(update => update.key)) {
     answer: i128? = first.net_difference(second, key) catch Crowded(_) { none }
-    expect answer == expected_answer(key, counts, first)
+    expect answer == expected_difference(key, counts, first)
   }
 }
 
@@ -1039,4 +1045,26 @@ test "an old save with a damaged seed is crowded by itself, and isn't compared w
   expect damaged.differences(intact) fails :different_seeds
   expect damaged.net_difference(intact, 7) fails Mismatch.different_seeds
   expect intact.net_difference(damaged, 7) fails Mismatch.different_seeds
+}
+
+test "a listed key can be asked about after any or all of the listed keys are repaired" (
+  seed: Int,
+  key_count: KeyTotal,
+) {
+  var rng = random.new(seed), ours = seeded(seed, 4), theirs = seeded(seed, each(1, 3, 8))
+  for key in 0..key_count {
+    ours.add(key, rng.below(5) - 2)
+    theirs.add(key, rng.below(5) - 2)
+  }
+
+  var listed = copy ours.differences(theirs).survivors()
+  rng.shuffle(edit listed)
+  for repair_count in 0..=listed.size {
+    mended = repaired(theirs, listed[..repair_count])
+    for at, difference in listed {
+      left = if at < repair_count { 0 } else { difference.count }
+      expect ours.net_difference(mended, difference.key) == left
+      expect mended.net_difference(ours, difference.key) == -left
+    }
+  }
 }
