@@ -1,7 +1,7 @@
 # Notes
 
 ## Open questions
-- Is it all right that asking about one key can fail? The ticket gives every key a count, and 0 if it's gone, but a sketch is too small to know that once many keys survive. Any number could then be wrong, so rules 3 and 5 win, and asking fails with `Crowded`, even for a key that was never added. With thousands of survivors or differences, that's so for most keys.
+None.
 
 ## Rules that must always hold
 1. Adding a key and then removing it leaves my sketch exactly as it was.
@@ -17,6 +17,7 @@
 11. An estimate is never passed off as an exact count, and the chance that its range misses is stated.
 12. If recovering or comparing lists a key, asking about that key gives the same count.
 13. Asking about a key changes neither sketch.
+14. If comparing lists a key, I can still ask by how much it differs after I've repaired any or all of the listed keys.
 
 ## Other rules
 - A key that was removed more often than it was added survives, with a negative count. That's how a difference between two streams shows up.
@@ -25,7 +26,7 @@
 - Shrinking to more than a sketch's own capacity is a failure and never a panic, however large the number, so any advice can be passed straight in.
 - Sketches with the same seed are compared at the smaller of their capacities. Merging and subtracting keep this sketch's capacity, and refuse another whose capacity is smaller.
 - Asking about one key, in one sketch or between two, takes no longer than recovering or comparing does.
-- If recovering or comparing would give `:partial([])`, asking about any key fails with `Crowded`, even if its level is empty. An old save with a damaged seed looks just like that, and a 0 from it could be wrong.
+- If recovering would give `:partial([])`, asking that one sketch about any key fails with `Crowded`, even if its level is empty. An old save with a damaged seed looks just like that, and a 0 from it could be wrong. Two sketches don't need that rule, since a damaged seed doesn't match the other's.
 - A largest capacity below 1 isn't a mistake: every valid save is `TooLarge` for it.
 - Bytes that don't make a sketch are `Malformed` whatever the limit, even if they're old.
 - If both the seeds and the capacities differ, the refusal names the seeds.

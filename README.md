@@ -40,7 +40,7 @@ demo/main.stet finds the five mishandled sessions in a million, across three ser
 | `recover()` | Returns `:complete(all)` or `:partial(examples)`. Call `survivors()` on either for the list. |
 | `differences(other)` | The same, for the keys whose counts differ, each with this count minus the other's. |
 | `net_count(key)` | Returns one key's net count, which is 0 if it was never added or has canceled out. If many keys survive, it usually fails with `Crowded`. |
-| `net_difference(other, key)` | Returns this sketch's count for one key minus the other's, so 0 where they agree. If many keys differ, it usually fails with `Crowded`. |
+| `net_difference(other, key)` | Returns this sketch's count for one key minus the other's, so 0 where they agree. It fails with `Crowded` if that key's level is, as most are when many keys differ. |
 | `count_survivors()`, `count_differences(other)` | Returns a `Tally` of how many keys survive, or differ. Its `keys` is `:exact(n)` or `:estimate(range)`, and its `advice` is a capacity that would list them all. |
 | `merge(other)`, `subtract(other)` | Adds or removes all of another sketch's updates. |
 | `shrunk(capacity)` | Returns a copy at a capacity from 1 up to its own, and fails with `CannotGrow` above that. It's just the sketch that you'd have had at that capacity. |
@@ -70,9 +70,9 @@ fn main() {
 }
 ```
 
-`net_count` gives an i128, like a `Survivor`'s count. It always answers if `recover` would be complete or would list the key, and gives the same count. It takes no longer than `recover`, and changes nothing. `net_difference` is the same for `differences`, so the keys that two sketches agree on don't get in its way, however many there are.
+`net_count` gives an i128, like a `Survivor`'s count. It always answers if `recover` would be complete or would list the key, and gives the same count. It takes no longer than `recover`, and changes nothing. `net_difference` is the same for `differences`, so the keys that two sketches agree on don't get in its way, however many there are. You can also use it to check a repair: once `differences` has listed a key, `net_difference` still answers for it after you've repaired any or all of the listed keys.
 
-**`Crowded` doesn't mean 0.** It means that the sketch can't tell, because the key's level is crowded or no level gives back any key. That never happens while at most `capacity` keys survive, or differ. With many more it's the usual outcome, even for a key that was never added: at the default capacity, a sketch with n survivors can answer for about 23 keys in n. To ask about any key you like, use a capacity that would list them all, as `count_survivors` or `count_differences` advises.
+**`Crowded` doesn't mean 0.** It means that the sketch can't tell, because the key's level is crowded. `net_count` also fails if no level gives back any key. Neither happens while at most `capacity` keys survive, or differ. With many more it's the usual outcome, even for a key that was never added: at the default capacity, a sketch with n survivors can answer for about 23 keys in n. To ask about any key you like, use a capacity that would list them all, as `count_survivors` or `count_differences` advises.
 
 A count of 0 doesn't say whether a key was never added or has canceled out.
 
@@ -180,7 +180,7 @@ A write that's cut short still loses the save that was there before, unless you 
 ### Old saves
 **Upgrade your readers before your writers.** Releases from before the checksum refuse the new saves, which are 9 bytes longer.
 
-**Their saves still read, as the same sketches, but damage to one can give a wrong answer that says it's `:complete`, or a wrong count for a key that you ask about.** Only its layout is checked as it's read, and a query checks each level by itself. It treats one that was garbled or moved as crowded, but can't tell if one was emptied, left out or taken from another old save with the same seed. Merging passes any such damage on, and so does saving the sketch again. If its seed is damaged, queries find no keys at first, but after further updates they can give a key that's gone, or 0 for one that survives.
+**Their saves still read, as the same sketches, but damage to one can give a wrong answer that says it's `:complete`, or a wrong count for a key that you ask about.** Only its layout is checked as it's read, and a query checks each level by itself. It treats one that was garbled or moved as crowded, but can't tell if one was emptied, left out or taken from another old save with the same seed. Merging passes any such damage on, and so does saving the sketch again. If its seed is damaged, queries find no keys at first, but after further updates they can give a key that's gone, or 0 for one that survives. It's refused by a sketch with the true seed, but `net_difference` can give a wrong 0 straight away if the other sketch has the very same damaged seed.
 
 A damaged new save doesn't pass as an old one, even if it was being written over one. No old save starts with its first byte or ends with its last 17, and its levels are inverted so that a stretch of them doesn't fit into an old save. But if a write lands only a few bytes, inside an old save's numbers or seed, what's left is a damaged old save, with the limits above.
 
@@ -214,6 +214,7 @@ A valid save above the limit, old or new, fails with `TooLarge`, which has its `
 - If `recover` or `differences` lists a key, `net_count` or `net_difference` answers, with the same count. For a key that isn't listed, they give 0 or fail with `Crowded`. They never fail with it if the list is complete.
 - They only answer, even with 0, if the listed keys account for the fingerprint of that key's level.
 - `net_count` fails exactly when the key's level counts as crowded, or `recover` gives `:partial([])`.
+- `net_difference` fails with `Crowded` exactly when that key's own level counts as crowded with differences. If the two sketches have the same sums and fingerprint for that level, it gives 0.
 - `net_difference` fails with a `Mismatch` exactly when the seeds differ, and otherwise acts just as it would if both sketches were shrunk to the smaller capacity.
 
 **Counting**
@@ -240,6 +241,7 @@ The laws about several calls are in proved.stet.
 - Exact advice is the smallest capacity that would do.
 - Draws are uniform, and fail no more often than stated.
 - Estimates and their advice meet the stated chances. That's tried with real seeds for up to 10,000 keys (100 for advice), and with simulated levels for up to 2^55.
+- A listed key can still be asked about after any or all of the listed keys are repaired.
 - Repairing every listed key leaves an exact count, or from capacity 8 up an estimate with no upper end. Other estimates of ordinary streams have one.
 - Damage makes the checksum differ, and doesn't let a new save pass as an old one.
 - The old layout is what earlier releases wrote.

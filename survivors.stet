@@ -368,10 +368,21 @@ pub fn Sketch.net_count(self, key: Int) -> i128 fails Crowded {
     @is_explained_by(@recover().survivors(), level_of(@seed, key))
   }
 
+  if @levels[level_of(@seed, key)].is_empty() and not @fits_seed() { fail Crowded {} }
+  @count_from_level(key)
+}
+
+// Returns a key's net count from its own level alone, which takes the seed on trust.
+fn Sketch.count_from_level(self, key: Int) -> i128 fails Crowded {
+  claim fails == (@recover_level(level_of(@seed, key)) is none)
+  claim if succeeds {
+    agrees_on_key(@recover(), key, result)
+      and @is_explained_by(@recover().survivors(), level_of(@seed, key))
+  }
+
   proof found_is_sound(self, 0)
   proof found_has_level(self, 0, level_of(@seed, key))
   found = @recover_level(level_of(@seed, key)) else fail Crowded {}
-  if found.is_empty() and not @fits_seed() { fail Crowded {} }
   found.first_where(survivor => survivor.key == key)?.count else 0
 }
 
@@ -391,7 +402,8 @@ fn Sketch.fits_seed(self) -> Bool {
 }
 
 // Returns this sketch's net count for one key minus the other's, so it's 0 where they agree. Like
-// `differences`, it works at the smaller capacity, and only keys that differ can crowd a level.
+// `differences`, it works at the smaller capacity, and only keys that differ can crowd a level. It
+// only fails with `Crowded` if this key's level is.
 pub fn Sketch.net_difference(self, other: Sketch, key: Int) -> i128 fails Mismatch | Crowded {
   claim (fails Mismatch) == (@seed != other.seed)
   claim (fails Mismatch.different_seeds) == (@seed != other.seed)
@@ -412,7 +424,8 @@ pub fn Sketch.net_difference(self, other: Sketch, key: Int) -> i128 fails Mismat
     @differs_by(other, @differences(other).survivors(), level_of(@seed, key))
   }
 
-  @minus(other).net_count(key)
+  // Damage to either seed makes them differ, so this needs no other level to vouch for them.
+  @minus(other).count_from_level(key)
 }
 
 // Returns a sketch of the keys whose counts differ, at the smaller of the two capacities.
