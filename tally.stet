@@ -55,7 +55,7 @@ pub fn Tally.of_levels(sizes: [Size?], capacity: Capacity) -> Tally {
 // Repairing every listed key empties the levels that aren't crowded. They're then no longer a
 // sample of the keys, and nothing else bounds the total from above.
 fn may_be_drained(sizes: [Size?], capacity: Capacity) -> Bool {
-  capacity >= min_telling_capacity and sizes.sum(size => size else 0) == 0
+  capacity >= min_telling_capacity and sizes.all(size => size is none | some(0))
 }
 
 // A capacity lists everything just when it holds the fullest level.
