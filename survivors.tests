@@ -1068,3 +1068,19 @@ test "a listed key can be asked about after any or all of the listed keys are re
     }
   }
 }
+
+test "a sample may be as large as any Int" {
+  size = each(72_057_594_037_927_937, Int.max_value())
+  var sketch = Sketch.new(pinned_seed)
+  expect sketch.sample(size) == []
+  expect with_keys(sketch, 1000).sample(size) fails Crowded {}
+
+  for _ in 0..3 { sketch.add(7) }
+  expect sketch.sample(size) == [Survivor { key: 7, count: 3 }]
+}
+
+test "a sample of a negative size panics" {
+  sim.allow_panics(1)
+  size = each(-1, Int.min_value())
+  expect tasks.isolated(() => seeded(1).sample(size)) fails tasks.StopReport { reason: :panic, .. }
+}
