@@ -22,7 +22,7 @@ None.
 ## Other rules
 - A key that was removed more often than it was added survives, with a negative count. That's how a difference between two streams shows up.
 - Counts are exact while their magnitude is below 2^126. Beyond that they wrap around, modulo 2^127 - 1, with no warning. That's a stated limit on rule 3, since refusing would take a record of the sketch's history, which rule 1 forbids.
-- A seed that isn't 16 bytes, or a capacity below 1, is the caller's mistake, and panics. That goes for shrinking to a capacity below 1 too.
+- A seed that isn't 16 bytes, or a new sketch's capacity outside 1 to 2^56, is the caller's mistake, and panics. That goes for shrinking to a capacity below 1, and for a sample of a negative size, too.
 - Shrinking to more than a sketch's own capacity is a failure and never a panic, however large the number, so any advice can be passed straight in.
 - Sketches with the same seed are compared at the smaller of their capacities. Merging and subtracting keep this sketch's capacity, and refuse another whose capacity is smaller.
 - Asking about one key, in one sketch or between two, takes no longer than recovering or comparing does.

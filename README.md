@@ -33,7 +33,7 @@ demo/main.stet finds the five mishandled sessions in a million, across three ser
 
 | Call | What it does |
 |-|-|
-| `Sketch.new(seed, capacity = 16)` | Makes an empty sketch from 16 random bytes. |
+| `Sketch.new(seed, capacity = 16)` | Makes an empty sketch from 16 random bytes. It panics unless the capacity is from 1 to 2^56 (72,057,594,037,927,936). Memory runs out long before that, at about 2 KB for each unit of capacity. |
 | `add(key, count = 1)`, `remove(key, count = 1)` | Changes a key's net count. The count is any Int. |
 | `draw()` | Returns a random survivor, or none if there are none. Rarely, it fails with `Crowded`. |
 | `sample(size)` | Returns that many different random survivors, or all if there are fewer. It may fail with `Crowded`. |
@@ -228,7 +228,7 @@ A valid save above the limit, old or new, fails with `TooLarge`, which has its `
 - `from_bytes_up_to` never gives a sketch above the limit. It fails with `TooLarge` exactly when `from_bytes` would give one, and otherwise answers just as `from_bytes` does.
 
 **Any input**
-- No call panics or runs forever, whatever bytes the sketch was read from, as long as `Sketch.new` gets 16 bytes and a capacity of at least 1, `shrunk` a capacity of at least 1, and `sample` a size that isn't negative. This doesn't limit a call's time, or rule out running out of memory.
+- No call panics or runs forever, whatever bytes the sketch was read from, as long as `Sketch.new` gets 16 bytes and a capacity from 1 to 2^56, `shrunk` a capacity of at least 1, and `sample` a size that isn't negative. This doesn't limit a call's time, or rule out running out of memory.
 
 The laws about several calls are in proved.stet.
 

@@ -233,6 +233,29 @@ pub fn a_limit_changes_nothing_else(encoded: [u8], max_capacity: Int) -> Bool {
   unlimited == limited
 }
 
+// A parameter's type can hide a limit, which the package's own proof against panics takes as given.
+// So this passes a plain Int for every number, with only the limits that README.md states.
+pub fn only_the_stated_limits_panic(seed: Seed, sketch: Sketch, encoded: [u8], number: Int) {
+  claim never panics
+
+  if 1 <= number <= 1 << 56 { _ = Sketch.new(seed, number) }
+  if number >= 1 {
+    _ = sketch.shrunk(number) catch _ {}
+  }
+
+  if number >= 0 {
+    _ = sketch.sample(number) catch _ {}
+  }
+
+  _ = sketch.net_count(number) catch _ {}
+  _ = sketch.net_difference(sketch, number) catch _ {}
+  _ = Sketch.from_bytes_up_to(encoded, number) catch _ {}
+
+  var updated = copy sketch
+  updated.add(number, number)
+  updated.remove(number, number)
+}
+
 fn after_updates(start: Sketch, updates: [Update]) -> Sketch {
   claim has_absorbed(result, start, updates)
 
