@@ -18,6 +18,7 @@ None.
 12. If recovering or comparing lists a key, asking about that key gives the same count.
 13. Asking about a key changes neither sketch.
 14. If comparing lists a key, I can still ask by how much it differs after I've repaired any or all of the listed keys.
+15. No size of sample that isn't negative stops my program.
 
 ## Other rules
 - A key that was removed more often than it was added survives, with a negative count. That's how a difference between two streams shows up.

@@ -36,7 +36,7 @@ demo/main.stet finds the five mishandled sessions in a million, across three ser
 | `Sketch.new(seed, capacity = 16)` | Makes an empty sketch from 16 random bytes. It panics unless the capacity is from 1 to 2^56 (72,057,594,037,927,936). Memory runs out long before that, at about 2 KB for each unit of capacity. |
 | `add(key, count = 1)`, `remove(key, count = 1)` | Changes a key's net count. The count is any Int. |
 | `draw()` | Returns a random survivor, or none if there are none. Rarely, it fails with `Crowded`. |
-| `sample(size)` | Returns that many different random survivors, or all if there are fewer. It may fail with `Crowded`. |
+| `sample(size)` | Returns that many different random survivors, or all if there are fewer. The size is any Int that isn't negative. It may fail with `Crowded`. |
 | `recover()` | Returns `:complete(all)` or `:partial(examples)`. Call `survivors()` on either for the list. |
 | `differences(other)` | The same, for the keys whose counts differ, each with this count minus the other's. |
 | `net_count(key)` | Returns one key's net count, which is 0 if it was never added or has canceled out. If many keys survive, it usually fails with `Crowded`. |

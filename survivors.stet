@@ -212,7 +212,8 @@ pub fn Sketch.draw(self) -> Survivor? fails Crowded {
 
 // Returns that many different survivors, chosen and ordered at random, or all of them if there are
 // fewer. It's likely to fail unless the size is well below the capacity.
-pub fn Sketch.sample(self, size: Size) -> List<Survivor> fails Crowded {
+pub fn Sketch.sample(self, size: Int) -> List<Survivor> fails Crowded {
+  require size >= 0
   claim if succeeds {
     result.size <= size and every survivor in result { @is_checked(survivor) }
   }

@@ -1079,6 +1079,10 @@ test "a sample may be as large as any Int" {
   expect sketch.sample(size) == [Survivor { key: 7, count: 3 }]
 }
 
+// The compiler checks a size that's written in the source, so these take another path.
+expect sketch_of_seven(3).sample(72_057_594_037_927_937) == [Survivor { key: 7, count: 3 }]
+expect sketch_of_seven(3).sample(Int.max_value()) == [Survivor { key: 7, count: 3 }]
+
 test "a sample of a negative size panics" {
   sim.allow_panics(1)
   size = each(-1, Int.min_value())
