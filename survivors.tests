@@ -1088,3 +1088,44 @@ test "a sample of a negative size panics" {
   size = each(-1, Int.min_value())
   expect tasks.isolated(() => seeded(1).sample(size)) fails tasks.StopReport { reason: :panic, .. }
 }
+
+// Reads for a caller who accepts only saves that have a checksum.
+fn read_checksummed(encoded: [u8], limit: Int?) -> Sketch fails Malformed | TooLarge {
+  match limit {
+    some(max_capacity) => Sketch.from_bytes_up_to(encoded, max_capacity)
+    none => Sketch.from_bytes(encoded)
+  }
+}
+
+fn old_save_without_last_level() -> List<u8> {
+  sketch = with_keys(Sketch.new(pinned_seed), 10)
+  last_used = sketch.levels.find_last_where(level => not level.is_empty()) else panic("ten survive")
+  bytes.encode(Saved { seed: sketch.seed, levels: sketch.levels[..last_used] })
+}
+
+test "old saves, damaged or intact, are malformed if a checksum is required" {
+  intact = old_bytes(of_counts(pinned_seed, 16, [(7, 3)]))
+  save = each(old_save_with_damaged_seed(), old_save_without_last_level(), intact)
+  expect Sketch.from_bytes(save).capacity == 16
+  expect read_checksummed(save, each(none, some(16), some(1))) fails Malformed {}
+  expect Sketch.from_bytes(intact).recover() == complete([(7, 3)])
+}
+
+test "a new save reads in the same way if a checksum is required" {
+  sketch = of_counts(pinned_seed, 16, [(7, 3)])
+  var save = sketch.to_bytes()
+  expect read_checksummed(save, none) == sketch and read_checksummed(save, 16) == sketch
+  expect read_checksummed(save, 15) fails TooLarge { capacity: 16, max_capacity: 15 }
+
+  save[save.size - 1] = 'd'
+  expect read_checksummed(save, each(none, some(16), some(15))) fails Malformed {}
+}
+
+test "an old save that's slow to query is too large, or malformed if a checksum is required" {
+  half = [i128(1)] + List.filled(1970, i128(0))
+  level = UncheckedLevel { sums: half + half, fingerprint: 1 }
+  save = bytes.encode(Unchecked { seed: Sketch.new(pinned_seed).seed, levels: [level] })
+  expect save.size == 3974
+  expect Sketch.from_bytes_up_to(save, 16) fails TooLarge { capacity: 1971, max_capacity: 16 }
+  expect read_checksummed(save, each(none, some(16))) fails Malformed {}
+}
