@@ -1129,3 +1129,25 @@ test "an old save that's slow to query is too large, or malformed if a checksum 
   expect Sketch.from_bytes_up_to(save, 16) fails TooLarge { capacity: 1971, max_capacity: 16 }
   expect read_checksummed(save, each(none, some(16))) fails Malformed {}
 }
+
+test "if a checksum is required, nothing but a whole new save is read" (
+  seed: Int,
+  updates: List<Update>,
+  damages: Damages,
+  limit: Int?,
+) {
+  sketch = sketch_of(updates, seed)
+  (save, old_save) = (sketch.to_bytes(), old_bytes(sketch))
+  (first, another) = each((old_save, save), (save, old_save))
+  var versions: List<List<u8>> = [first]
+  for at, damage in damages { versions.push(damaged(versions[at], another, damage)) }
+  for encoded in versions {
+    if encoded != save {
+      expect read_checksummed(encoded, limit) fails Malformed {}
+    } else if limit is some(max_capacity) and max_capacity < sketch.capacity {
+      expect read_checksummed(encoded, limit) fails TooLarge { capacity: 3, max_capacity }
+    } else {
+      expect read_checksummed(encoded, limit) == sketch
+    }
+  }
+}
