@@ -11,7 +11,7 @@ None.
 5. If only a few keys survive, I get them all. If the sketch can't answer, it says so, and doesn't pass off a part as the whole.
 6. Sketches built from different randomness refuse to merge, and a refusal changes nothing.
 7. A save that I make reads back as exactly the sketch that I saved, or is refused.
-8. The sketches that I saved before there was a checksum still read, and still merge with new ones.
+8. The sketches that I saved before there was a checksum still read, unless I accept only saves with a checksum, and still merge with new ones.
 9. If I name a largest capacity, I never get a sketch above it.
 10. A shrunk sketch is exactly the sketch that I'd have had if I had used that capacity from the start.
 11. An estimate is never passed off as an exact count, and the chance that its range misses is stated.
@@ -19,6 +19,7 @@ None.
 13. Asking about a key changes neither sketch.
 14. If comparing lists a key, I can still ask by how much it differs after I've repaired any or all of the listed keys.
 15. No size of sample that isn't negative stops my program.
+16. If I accept only saves with a checksum, I never get a sketch from any other.
 
 ## Other rules
 - A key that was removed more often than it was added survives, with a negative count. That's how a difference between two streams shows up.

@@ -47,6 +47,7 @@ demo/main.stet finds the five mishandled sessions in a million, across three ser
 | `is_empty()` | Says whether everything has canceled out. |
 | `to_bytes()`, `Sketch.from_bytes(bytes)` | Writes and reads a sketch, with its seed. Reading fails with `Malformed` if the bytes are damaged. |
 | `Sketch.from_bytes_up_to(bytes, max_capacity)` | Reads a sketch in the same way, but fails with `TooLarge` if its capacity is above the limit. |
+| `require_checksum: true`, passed to either | Accepts only saves that have a checksum, so every [old save](#old-saves) is `Malformed`. |
 
 Two sketches need the same seed, or these calls fail with a `Mismatch`. Comparing them gives the answer that it would if both had the smaller capacity. `merge` and `subtract` keep this sketch's capacity, so they accept a larger sketch, and fail with a `Mismatch` for a smaller one. To merge that in, shrink yours first.
 
@@ -182,6 +183,15 @@ A write that's cut short still loses the save that was there before, unless you 
 
 **Their saves still read, as the same sketches, but damage to one can give a wrong answer that says it's `:complete`, or a wrong count for a key that you ask about.** Only its layout is checked as it's read, and a query checks each level by itself. It treats one that was garbled or moved as crowded, but can't tell if one was emptied, left out or taken from another old save with the same seed. Merging passes any such damage on, and so does saving the sketch again. If its seed is damaged, queries find no keys at first, but after further updates they can give a key that's gone, or 0 for one that survives. It's refused by a sketch with the true seed, but `net_difference` can give a wrong 0 straight away if the other sketch has the very same damaged seed.
 
+**Once you have no old saves left, read with `require_checksum: true`.** Every old save, intact or not, is then `Malformed`, whatever the limit on capacity, and new saves read as usual.
+
+```stet
+ours = Sketch.from_bytes(save, require_checksum: true)
+theirs = Sketch.from_bytes_up_to(message, ours.capacity, require_checksum: true)
+```
+
+Reading an old save and saving it again gives it a checksum, but doesn't undo or reveal any damage that it already had. If you doubt one, replay its stream.
+
 A damaged new save doesn't pass as an old one, even if it was being written over one. No old save starts with its first byte or ends with its last 17, and its levels are inverted so that a stretch of them doesn't fit into an old save. But if a write lands only a few bytes, inside an old save's numbers or seed, what's left is a damaged old save, with the limits above.
 
 ## Bytes from outside
@@ -191,7 +201,7 @@ No bytes can make `from_bytes` or a later query panic, but they do choose the ca
 theirs = Sketch.from_bytes_up_to(message, ours.capacity)
 ```
 
-A valid save above the limit, old or new, fails with `TooLarge`, which has its `capacity`. The sketch is never built, so the refusal takes at most a few tens of times as much memory as the bytes: about 4 MB for the 200 KB save of an empty sketch of capacity 100,000. You still have to limit how many bytes you accept. Outside bytes can also make the advice as large as they like, so cap it before you use it as a limit or a capacity. A damaged new save is `Malformed`, whatever the limit.
+A valid save above the limit fails with `TooLarge`, which has its `capacity`. That goes for an old one too, unless you require a checksum. Anyone can work out a checksum, so requiring one is no substitute for a limit. The sketch is never built, so the refusal takes at most a few tens of times as much memory as the bytes: about 4 MB for the 200 KB save of an empty sketch of capacity 100,000. You still have to limit how many bytes you accept. Outside bytes can also make the advice as large as they like, so cap it before you use it as a limit or a capacity. A damaged new save is `Malformed`, whatever the limit.
 
 ## What's proved
 **Updates and merging**
@@ -223,8 +233,9 @@ A valid save above the limit, old or new, fails with `TooLarge`, which has its `
 - If the list would be `:partial([])` at a capacity of 8 or more, `high` and the advice are both the largest Int.
 
 **Saves**
-- Every sketch reads back from its bytes, and from the old layout too. Equal sketches give equal bytes.
+- Every sketch reads back from its bytes, and from the old layout too unless you require a checksum. Equal sketches give equal bytes.
 - Bytes that start with a new save's first byte are only read if their checksum matches.
+- With `require_checksum: true`, no bytes are read unless their checksum matches, and all others are `Malformed`, whatever the limit. Bytes that start like a new save read just as they otherwise would.
 - `from_bytes_up_to` never gives a sketch above the limit. It fails with `TooLarge` exactly when `from_bytes` would give one, and otherwise answers just as `from_bytes` does.
 
 **Any input**
@@ -244,7 +255,7 @@ The laws about several calls are in proved.stet.
 - A listed key can still be asked about after any or all of the listed keys are repaired.
 - Repairing every listed key leaves an exact count, or from capacity 8 up an estimate with no upper end. Other estimates of ordinary streams have one.
 - Damage makes the checksum differ, and doesn't let a new save pass as an old one.
-- The old layout is what earlier releases wrote.
+- The old layout is what earlier releases wrote, and never passes for a save with a checksum.
 - An old save that's cut short is refused. One with a single bit or total changed gives no wrong answer straight after it's read, but it can after further updates (see "Old saves").
 - The hashes, the default capacity and the saved layouts don't change.
 

@@ -2,6 +2,7 @@
 // proof.
 
 import ./algebra/field
+import ./envelope
 import ./hashes { Seed }
 import ./level { fingerprint_slot }
 import ./survivors {
@@ -197,16 +198,25 @@ pub fn answers_match_the_stream(seed: Seed, capacity: Capacity, updates: [Update
   recovery
 }
 
-pub fn saved_bytes_read_back(sketch: Sketch) -> Bool {
+pub fn saved_bytes_read_back(sketch: Sketch, require_checksum: Bool) -> Bool {
   claim succeeds and result
 
-  Sketch.from_bytes(sketch.to_bytes()) == sketch
+  Sketch.from_bytes(sketch.to_bytes(), require_checksum) == sketch
 }
 
 pub fn old_saves_read_back(sketch: Sketch) -> Bool {
   claim succeeds and result
 
   Sketch.from_bytes(sketch.bare_bytes()) == sketch
+}
+
+// Requiring a checksum refuses whatever doesn't start like a new save, and changes nothing else.
+pub fn requiring_a_checksum_changes_nothing_else(encoded: [u8]) -> Bool {
+  claim result
+
+  usual: Sketch? = Sketch.from_bytes(encoded) catch _ { none }
+  strict: Sketch? = Sketch.from_bytes(encoded, require_checksum: true) catch _ { none }
+  if envelope.is_marked(encoded) { strict == usual } else { strict is none }
 }
 
 pub fn equal_sketches_have_equal_bytes(a: Sketch, b: Sketch) -> Bool {
@@ -217,11 +227,15 @@ pub fn equal_sketches_have_equal_bytes(a: Sketch, b: Sketch) -> Bool {
 }
 
 // A limit only ever turns a sketch that's above it into `TooLarge`.
-pub fn a_limit_changes_nothing_else(encoded: [u8], max_capacity: Int) -> Bool {
+pub fn a_limit_changes_nothing_else(
+  encoded: [u8],
+  max_capacity: Int,
+  require_checksum: Bool,
+) -> Bool {
   claim result
 
-  unlimited: Sketch? = Sketch.from_bytes(encoded) catch _ { none }
-  limited = Sketch.from_bytes_up_to(encoded, max_capacity) catch e {
+  unlimited: Sketch? = Sketch.from_bytes(encoded, require_checksum) catch _ { none }
+  limited = Sketch.from_bytes_up_to(encoded, max_capacity, require_checksum) catch e {
     return match e {
       Malformed(_) => unlimited is none
       TooLarge(refusal) => unlimited is some(sketch)

@@ -71,7 +71,8 @@ pub Mismatch is Shown {
   }
 }
 
-// Some bytes weren't written by `to_bytes`, or have been damaged since.
+// Some bytes weren't written by `to_bytes`, have been damaged since, or lack a checksum that the
+// caller required.
 pub data Malformed {}
 
 pub Malformed is Shown {
@@ -484,30 +485,37 @@ internal fn Sketch.bare_bytes(self) -> List<u8> {
 }
 
 // Reads what `to_bytes` wrote, and refuses it if it has been damaged. It also reads the saves of
-// earlier releases, which have no checksum, so that only their layout can be checked.
-pub fn Sketch.from_bytes(encoded: [u8]) -> Sketch fails Malformed {
+// earlier releases, which have no checksum, so that only their layout can be checked. Once you have
+// none of those left, pass `require_checksum: true`, and they're all refused.
+pub fn Sketch.from_bytes(encoded: [u8], require_checksum: Bool = false) -> Sketch fails Malformed {
+  claim if succeeds and require_checksum { envelope.open(encoded) is not none }
+
   // Bytes that start like a new save are never read without their checksum.
   claim if succeeds and envelope.is_marked(encoded) { envelope.open(encoded) is not none }
 
-  (saved, capacity) = read_saved(encoded)
+  (saved, capacity) = read_saved(encoded, require_checksum)
   restore(saved, capacity)
 }
 
 // Like `from_bytes`, but refuses a capacity above the limit before it builds the sketch, which can
 // take far more memory than its bytes. Use it for bytes from outside.
-pub fn Sketch.from_bytes_up_to(encoded: [u8], max_capacity: Int) -> Sketch
-    fails Malformed | TooLarge {
+pub fn Sketch.from_bytes_up_to(
+  encoded: [u8],
+  max_capacity: Int,
+  require_checksum: Bool = false,
+) -> Sketch fails Malformed | TooLarge {
   claim if succeeds { result.capacity <= max_capacity }
+  claim if require_checksum and envelope.open(encoded) is none { fails Malformed }
 
-  (saved, capacity) = read_saved(encoded)
+  (saved, capacity) = read_saved(encoded, require_checksum)
   if capacity > max_capacity { fail TooLarge { capacity, max_capacity } }
   restore(saved, capacity)
 }
 
 // Returns what was saved and its capacity, if they make a sketch. This takes memory in proportion
 // to the bytes.
-fn read_saved(encoded: [u8]) -> (Saved, Capacity) fails Malformed {
-  saved = decode(encoded) else fail Malformed {}
+fn read_saved(encoded: [u8], require_checksum: Bool) -> (Saved, Capacity) fails Malformed {
+  saved = decode(encoded, require_checksum) else fail Malformed {}
   if not (1 <= saved.levels.size <= level_count) { fail Malformed {} }
   capacity = Capacity.of(saved.levels[0].sums.size / 2) else fail Malformed {}
   if saved.levels.any(level => level.sums.size != 2 * capacity) { fail Malformed {} }
@@ -524,8 +532,8 @@ fn restore(take saved: Saved, capacity: Capacity) -> Sketch {
 }
 
 // An old save is just the contents, with no envelope.
-fn decode(encoded: [u8]) -> Saved? {
-  if envelope.is_marked(encoded) {
+fn decode(encoded: [u8], require_checksum: Bool) -> Saved? {
+  if require_checksum or envelope.is_marked(encoded) {
     bytes.try_decode<Saved>(try envelope.open(encoded))
   } else {
     bytes.try_decode<Saved>(encoded)

@@ -1092,8 +1092,8 @@ test "a sample of a negative size panics" {
 // Reads for a caller who accepts only saves that have a checksum.
 fn read_checksummed(encoded: [u8], limit: Int?) -> Sketch fails Malformed | TooLarge {
   match limit {
-    some(max_capacity) => Sketch.from_bytes_up_to(encoded, max_capacity)
-    none => Sketch.from_bytes(encoded)
+    some(max_capacity) => Sketch.from_bytes_up_to(encoded, max_capacity, require_checksum: true)
+    none => Sketch.from_bytes(encoded, require_checksum: true)
   }
 }
 
