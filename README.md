@@ -71,7 +71,7 @@ fn main() {
 }
 ```
 
-`net_count` gives an i128, like a `Survivor`'s count. It always answers if `recover` would be complete or would list the key, and gives the same count. It takes no longer than `recover`, and changes nothing. `net_difference` is the same for `differences`, so the keys that two sketches agree on don't get in its way, however many there are. You can also use it to check a repair: once `differences` has listed a key, `net_difference` still answers for it after you've repaired any or all of the listed keys.
+`net_count` gives an i128, like a `Survivor`'s count. It always answers if `recover` would be complete or would list the key, and gives the same count. It changes nothing. It takes no longer than `recover`, but that's [seconds in a large sketch](#what-queries-cost), so for several keys, recover once. `net_difference` is the same for `differences`, so the keys that two sketches agree on don't get in its way, however many there are. You can also use it to check a repair: once `differences` has listed a key, `net_difference` still answers for it after you've repaired any or all of the listed keys.
 
 **`Crowded` doesn't mean 0.** It means that the sketch can't tell, because the key's level is crowded. `net_count` also fails if no level gives back any key. Neither happens while at most `capacity` keys survive, or differ. With many more it's the usual outcome, even for a key that was never added: at the default capacity, a sketch with n survivors can answer for about 23 keys in n. To ask about any key you like, use a capacity that would list them all, as `count_survivors` or `count_differences` advises.
 
@@ -127,7 +127,7 @@ Counting never fails for crowding, and each key counts once, whatever its net co
 
 **Count before you repair, or use a new seed.** Repairing only some of the listed keys still makes the estimate too low, and nothing warns of it. The same goes for repairing them all at a capacity below 8, or if more keys come to differ afterward. A new seed means replaying both streams into new sketches.
 
-**The second round** is usually at a capacity close to the number of differences. It takes about 34 bytes for each unit of capacity in each level that the sender uses, and a sender with n survivors uses about log2(n) + 1 levels. Shrinking, saving and reading take a few milliseconds, but listing takes time that grows with the square of the number of differences, or of the capacity if that's too small. bench/exchange.stet measures these, for streams that share a million keys. The first round there is 11 KB, and counting takes 2 to 6 ms.
+**The second round** is usually at a capacity close to the number of differences. It takes about 34 bytes for each unit of capacity in each level that the sender uses, and a sender with n survivors uses about log2(n) + 1 levels. Shrinking, saving and reading take a few milliseconds, but listing takes time that grows with the square of the number of differences, or of the capacity if that's too small. bench/exchange.stet measures these, for streams that share a million keys. The first round there is 11 KB, and counting takes 2 to 6 ms, but only because it's at capacity 16. Counting takes as long as listing does at the same capacity, so shrink before you count.
 
 | Keys that differ | Advice | Second round | Listing them takes |
 |-|-|-|-|
@@ -171,7 +171,23 @@ Those three come from simulation, where the worst numbers of keys gave 99, 100 a
 
 These chances are over the seed. They assume that SipHash-1-3 behaves like a random function, that far fewer than 2^63 keys survive, that net counts stay below 2^126 in magnitude, that any old saves were intact, that no save was forged, and that the updates depend on neither the seed nor the sketch's earlier answers. So they don't hold once you've repaired or removed keys because they were listed or drawn. Don't drain a large sketch that way, and don't show its bytes to anyone who may choose keys against it.
 
-With the default capacity and five million survivors, a draw takes about 0.1 ms, `net_count` under 2 ms, `recover()` about 15 ms, and `to_bytes()` gives about 13 KB. Recovery time grows with the square of the capacity, to about 9 s at 512. bench/main.stet measures these, for capacities up to 128.
+## What queries cost
+With the default capacity and five million survivors, a draw takes about 0.1 ms, `net_count` under 2 ms, `recover()` about 15 ms, and `to_bytes()` gives about 13 KB. bench/main.stet measures these, for capacities up to 128.
+
+**In a large sketch, recovering, counting and asking about one key all take seconds or minutes.** Their time grows with the square of the capacity, or of the number of keys if those all fit. Counting takes as long as recovering, even for an estimate. Between two sketches, it's the smaller capacity and the keys that differ that matter. bench/queries.stet measures these, which vary by about half from run to run:
+
+| Keys | Capacity | Recovering or counting | Asking about one key | Shrinking to 16 and counting |
+|-|-|-|-|-|
+| 1,000,000 | 16 | 11 ms | 1 ms | 11 ms |
+| 1,000,000 | 128 | 0.3 s | 40 ms | 11 ms |
+| 1,000,000 | 512 | 5 s | 1.5 s | 11 ms |
+| 1,000,000 | 1,024 | 19 s | 5.5 s | 11 ms |
+| 1,250 | 1,024 | 3.5 s | 2.4 s | 7 ms |
+
+The time for one key is for the fullest level that can be recovered. Failing with `Crowded` isn't free either: it took 1.5 s at 1,024, and `net_count` can take as long as `recover` in a sketch that lists no keys. At capacity 4,096, counting a million keys took 5 minutes.
+
+- **Shrink before counting,** as in `sketch.shrunk(16).count_survivors()`. The range is wider, and you may get an estimate where the whole sketch would be exact.
+- **For several keys, recover once.** Each question solves its key's level all over again. Call `recover` or `differences` and look the keys up in its list. A key that isn't there has 0 if the list is `:complete`, and is unknown if it's `:partial`.
 
 ## Saves
 **`from_bytes` refuses a damaged save with `Malformed`, and the chance that damage passes is at most 2^-58.** That covers bytes that are changed, zeroed, left out, added, cut short or mixed with another save's. Each save has a 64-bit SipHash-2-4 checksum, which damage matches once in 2^64 if that hash behaves like a random function. **Deliberate forgery isn't covered,** since anyone can work out the checksum. Equal sketches give equal bytes.
@@ -195,7 +211,7 @@ Reading an old save and saving it again gives it a checksum, but doesn't undo or
 A damaged new save doesn't pass as an old one, even if it was being written over one. No old save starts with its first byte or ends with its last 17, and its levels are inverted so that a stretch of them doesn't fit into an old save. But if a write lands only a few bytes, inside an old save's numbers or seed, what's left is a damaged old save, with the limits above.
 
 ## Bytes from outside
-No bytes can make `from_bytes` or a later query panic, but they do choose the capacity, and so the cost. A sketch can take about 1,000 times as much memory as its bytes, and 4 KB can make one query take 5 s. `from_bytes` reads every capacity, so read outside bytes with a limit:
+No bytes can make `from_bytes` or a later query panic, but they do choose the capacity, and so the cost. A sketch can take about 1,000 times as much memory as its bytes. The 3,974 bytes in bench/queries.stet make one query take 20 to 30 s, and others may do worse. That time grows with the square of the capacity, and each of 64 levels can cost as much. `from_bytes` reads every capacity, so read outside bytes with a limit, and keep it as small as you can:
 
 ```stet
 theirs = Sketch.from_bytes_up_to(message, ours.capacity)

@@ -324,7 +324,8 @@ pub fn Sketch.differences(self, other: Sketch) -> Recovery fails Mismatch {
 }
 
 // Returns how many keys survive, whatever their counts. That's exact if `recover` would be
-// complete, and otherwise an estimate. It takes as long as `recover` does.
+// complete, and otherwise an estimate. It takes as long as `recover` does, which is many seconds at
+// a capacity of 1,000, so shrink a large sketch first.
 //
 // If `recover` would give `:partial([])` at a capacity of 8 or more, the estimate has no upper end.
 // Removing only some of the keys that it lists makes the estimate too low, so count first.
@@ -358,6 +359,9 @@ pub fn Sketch.count_differences(self, other: Sketch) -> Tally fails Mismatch {
 // Returns one key's net count, which is 0 if it was never added or has canceled out. It fails if
 // the key's level is crowded, as it is for most keys once far more than the capacity survive, and
 // for every key if `recover` would give `:partial([])`.
+//
+// Each call solves a whole level, which takes seconds at a capacity of 1,000. For several keys,
+// call `recover` once instead.
 pub fn Sketch.net_count(self, key: Int) -> i128 fails Crowded {
   claim if succeeds { agrees_on_key(@recover(), key, result) }
   claim fails == (@recover_level(level_of(@seed, key)) is none or @recover() == :partial([]))
