@@ -95,6 +95,7 @@ fn exchange(ours: Sketch, theirs: Sketch) {
   tally = ours.count_differences(small)
   Console.print(match tally.keys {
     :exact(count) => "Exactly {count} keys differ."
+    :estimate(range) if range.high == Int.max_value() => "At least {range.low} keys differ."
     :estimate(range) => "About {range.likely} keys differ ({range.low} to {range.high})."
   })
 
@@ -108,6 +109,7 @@ fn exchange(ours: Sketch, theirs: Sketch) {
 
   match ours.differences(enough) {
     :complete(all) => for found in all { Console.print("{found.key} differs by {found.count}") }
+    :partial([]) => Console.print("That lists no keys. Count again with a new seed.")
     :partial(_) => Console.print("That's too small. Try {ours.count_differences(enough).advice}.")
   }
 }

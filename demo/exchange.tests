@@ -29,3 +29,14 @@ test "the advice may be above the capacity that was kept" {
   expect printed(32, 100).lines()[2..]
     == ["They sent capacity 32, in 12,251 bytes.", "That's too small. Try 107."]
 }
+
+test "after a full repair, no upper end is shown or given as advice" {
+  var ours = Sketch.new("0123456789abcdef"), theirs = copy ours, stdout = FakeStdout.new()
+  for key in 0..1000 { ours.add(key) }
+  for found in ours.differences(theirs).survivors() { theirs.add(found.key) }
+  with Console = edit stdout { exchange(ours, theirs) }
+
+  output = stdout.out.utf8_lossy()
+  expect output.lines()[1] == "At least 139 keys differ."
+  expect output.lines()[3..] == ["That lists no keys. Count again with a new seed."]
+}
