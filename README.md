@@ -277,4 +277,4 @@ The laws about several calls are in proved.stet.
 - An old save that's cut short is refused. One with a single bit or total changed gives no wrong answer straight after it's read, but it can after further updates (see "Old saves").
 - The hashes, the default capacity and the saved layouts don't change.
 
-test/millions.stet samples, counts and asks about five million survivors, test/full_level.stet recovers, counts and asks about a level of 512, and test/too_large.stet refuses a capacity of 100,000 in under 20 MB.
+test/millions.stet samples, counts, asks about and repairs five million survivors, test/full_level.stet recovers, counts and asks about a level of 512, and test/too_large.stet refuses a capacity of 100,000 in under 20 MB.
