@@ -28,7 +28,7 @@ None.
 - Shrinking to more than a sketch's own capacity is a failure and never a panic, however large the number, so any advice can be passed straight in.
 - Sketches with the same seed are compared at the smaller of their capacities. Merging and subtracting keep this sketch's capacity, and refuse another whose capacity is smaller.
 - Asking about one key, in one sketch or between two, takes no longer than recovering or comparing does.
-- If recovering would give `:partial([])`, asking that one sketch about any key fails with `Crowded`, even if its level is empty. An old save with a damaged seed looks just like that, and a 0 from it could be wrong. Two sketches don't need that rule, since a damaged seed doesn't match the other's.
+- If recovering would give `:partial([])`, asking that one sketch about any key fails with `Crowded`, even if its level is empty. An old save with a damaged seed looks just like that, and a 0 from it could be wrong. Two sketches don't follow that rule, since a damaged seed doesn't match the other's. If both have the same damage, a 0 can be wrong, which is one of the stated limits that old saves put on rule 3.
 - A largest capacity below 1 isn't a mistake: every valid save is `TooLarge` for it.
 - Bytes that don't make a sketch are `Malformed` whatever the limit, even if they're old.
 - If both the seeds and the capacities differ, the refusal names the seeds.

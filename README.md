@@ -171,7 +171,7 @@ At the default capacity, for any number of keys:
 
 Those three come from simulation, where the worst numbers of keys gave 99, 100 and 69 seeds in 100. A larger capacity gives a closer range, and a smaller one a wider: `high` is typically 4 times `low` at 16, under twice at 128, and about 50 times at 1.
 
-These chances are over the seed. They assume that SipHash-1-3 behaves like a random function, that far fewer than 2^63 keys survive, that net counts stay below 2^126 in magnitude, that any old saves were intact, that no save was forged, and that the updates depend on neither the seed nor the sketch's earlier answers. So they don't hold once you've repaired or removed keys because they were listed or drawn. Don't drain a large sketch that way, and don't show its bytes to anyone who may choose keys against it.
+These chances are over the seed. They assume that SipHash-1-3 behaves like a random function, that far fewer than 2^63 keys survive, that net counts stay below 2^126 in magnitude, that any old saves were intact, that no save was forged, and that the updates depend on neither the seed nor the sketch's earlier answers. So they don't cover repairing or removing keys because they were listed or drawn. Don't drain a large sketch that way, and don't show its bytes to anyone who may choose keys against it.
 
 ## What queries cost
 With the default capacity and five million survivors, a draw takes about 0.1 ms, `net_count` under 2 ms, `recover()` about 15 ms, and `to_bytes()` gives about 13 KB. bench/main.stet measures these, for capacities up to 128.
@@ -199,7 +199,7 @@ A write that's cut short still loses the save that was there before, unless you 
 ### Old saves
 **Upgrade your readers before your writers.** Releases from before the checksum refuse the new saves, which are 9 bytes longer.
 
-**Their saves still read, as the same sketches, but damage to one can give a wrong answer that says it's `:complete`, or a wrong count for a key that you ask about.** Only its layout is checked as it's read, and a query checks each level by itself. It treats one that was garbled or moved as crowded, but can't tell if one was emptied, left out or taken from another old save with the same seed. Merging passes any such damage on, and so does saving the sketch again. If its seed is damaged, queries find no keys at first, but after further updates they can give a key that's gone, or 0 for one that survives. It's refused by a sketch with the true seed, but `net_difference` can give a wrong 0 straight away if the other sketch has the very same damaged seed.
+**Their saves still read, as the same sketches, but damage to one can give a wrong answer that says it's `:complete`, or a wrong count for a key that you ask about.** Only its layout is checked as it's read, and a query checks each level by itself. It treats one that was garbled or moved as crowded, but can't tell if one was emptied, left out or taken from another old save with the same seed. Merging passes any such damage on, and so does saving the sketch again. If its seed is damaged, queries find no keys at first, but after further updates they can give a key that's gone, or 0 for one that survives. Comparing it with a sketch that has the true seed is refused. If both have the very same damaged seed, `net_difference` can give a wrong 0 straight away.
 
 **Once you have no old saves left, read with `require_checksum: true`.** Every old save, intact or not, is then `Malformed`, whatever the limit on capacity, and new saves read as usual.
 
@@ -219,7 +219,7 @@ No bytes can make `from_bytes` or a later query panic, but they do choose the ca
 theirs = Sketch.from_bytes_up_to(message, ours.capacity)
 ```
 
-A valid save above the limit fails with `TooLarge`, which has its `capacity`. That goes for an old one too, unless you require a checksum. Anyone can work out a checksum, so requiring one is no substitute for a limit. The sketch is never built, so the refusal takes at most a few tens of times as much memory as the bytes: about 4 MB for the 200 KB save of an empty sketch of capacity 100,000. You still have to limit how many bytes you accept. Outside bytes can also make the advice as large as they like, so cap it before you use it as a limit or a capacity. A damaged new save is `Malformed`, whatever the limit.
+A valid save above the limit, even an old one if you accept those, fails with `TooLarge`, which has its `capacity`. The sketch is never built, so the refusal takes at most a few tens of times as much memory as the bytes: about 4 MB for the 200 KB save of an empty sketch of capacity 100,000. You still have to limit how many bytes you accept. Outside bytes can also make the advice as large as they like, so cap it before you use it as a limit or a capacity. A damaged new save is `Malformed`, whatever the limit. Anyone can work out a checksum, so requiring one is no substitute for a limit.
 
 ## What's proved
 **Updates and merging**
@@ -277,4 +277,4 @@ The laws about several calls are in proved.stet.
 - An old save that's cut short is refused. One with a single bit or total changed gives no wrong answer straight after it's read, but it can after further updates (see "Old saves").
 - The hashes, the default capacity and the saved layouts don't change.
 
-test/millions.stet samples, counts, asks about and repairs five million survivors, test/full_level.stet recovers, counts and asks about a level of 512, and test/too_large.stet refuses a capacity of 100,000 in under 20 MB.
+test/millions.stet samples, counts and asks about five million survivors and repairs those that are listed, test/full_level.stet recovers, counts and asks about a level of 512, and test/too_large.stet refuses a capacity of 100,000 in under 20 MB.
