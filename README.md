@@ -33,17 +33,17 @@ demo/main.stet finds the five mishandled sessions in a million, across three ser
 
 | Call | What it does |
 |-|-|
-| `Sketch.new(seed, capacity = 16)` | Makes an empty sketch from 16 random bytes. It panics unless the capacity is from 1 to 2^56 (72,057,594,037,927,936). Memory runs out long before that, at about 2 KB for each unit of capacity. |
+| `Sketch.new(seed, capacity = 16)` | Makes an empty sketch from 16 random bytes. It panics unless there are 16, and the capacity is from 1 to 2^56 (72,057,594,037,927,936). Memory runs out long before that, at about 2 KB for each unit of capacity. |
 | `add(key, count = 1)`, `remove(key, count = 1)` | Changes a key's net count. The count is any Int. |
 | `draw()` | Returns a random survivor, or none if there are none. Rarely, it fails with `Crowded`. |
-| `sample(size)` | Returns that many different random survivors, or all if there are fewer. The size is any Int that isn't negative. It may fail with `Crowded`. |
+| `sample(size)` | Returns that many different random survivors, or all if there are fewer. The size is any Int, and a negative one panics. It may fail with `Crowded`. |
 | `recover()` | Returns `:complete(all)` or `:partial(examples)`. Call `survivors()` on either for the list. |
 | `differences(other)` | The same, for the keys whose counts differ, each with this count minus the other's. |
 | `net_count(key)` | Returns one key's net count, which is 0 if it was never added or has canceled out. If many keys survive, it usually fails with `Crowded`. |
 | `net_difference(other, key)` | Returns this sketch's count for one key minus the other's, so 0 where they agree. It fails with `Crowded` if that key's level is, as most are when many keys differ. |
 | `count_survivors()`, `count_differences(other)` | Returns a `Tally` of how many keys survive, or differ. Its `keys` is `:exact(n)` or `:estimate(range)`, and its `advice` is a capacity that would list them all. |
 | `merge(other)`, `subtract(other)` | Adds or removes all of another sketch's updates. |
-| `shrunk(capacity)` | Returns a copy at a capacity from 1 up to its own, and fails with `CannotGrow` above that. It's just the sketch that you'd have had at that capacity. |
+| `shrunk(capacity)` | Returns a copy at a capacity from 1 up to its own, and fails with `CannotGrow` above that. It panics below 1. It's just the sketch that you'd have had at that capacity. |
 | `is_empty()` | Says whether everything has canceled out. |
 | `to_bytes()`, `Sketch.from_bytes(bytes)` | Writes and reads a sketch, with its seed. Reading fails with `Malformed` if the bytes are damaged. |
 | `Sketch.from_bytes_up_to(bytes, max_capacity)` | Reads a sketch in the same way, but fails with `TooLarge` if its capacity is above the limit. |
