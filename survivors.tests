@@ -108,9 +108,9 @@ test "if the capacities differ too, the refusal names the seeds" {
 expect "{Mismatch.different_seeds}" == "the sketches were built from different seeds"
 expect "{Mismatch.different_capacities}" == "the sketches have different capacities"
 
-test "a seed of the wrong size panics, and so does a capacity below 1" {
+test "a seed of the wrong size panics, and so does a capacity outside 1 to 2^56" {
   sim.allow_panics(1)
-  (size, capacity) = each((0, 1), (15, 1), (17, 1), (16, 0), (16, -1))
+  (size, capacity) = each((0, 1), (15, 1), (17, 1), (16, 0), (16, -1), (16, 72_057_594_037_927_937))
   seed = List.filled(size, u8(7))
   expect tasks.isolated(() => Sketch.new(seed, capacity)) fails tasks.StopReport {
     reason: :panic,
@@ -1151,3 +1151,61 @@ test "if a checksum is required, nothing but a whole new save is read" (
     }
   }
 }
+
+test "an empty sketch's bytes don't change" {
+  expect codec.hex(Sketch.new(pinned_seed, 1).to_bytes())
+    == "ff23405067c4564a807d52e816135efd186408019dffffffaf30313233343536373839616263646566"
+}
+
+test "subtracting a copy, and then updating by 0, leaves a sketch as good as new" {
+  var sketch = with_keys(Sketch.new(pinned_seed), 1000)
+  sketch.subtract(copy sketch)
+  sketch.add(7, 0)
+  sketch.remove(8, 0)
+  expect sketch.is_empty()
+  expect sketch.count_survivors() == Tally { keys: :exact(0), advice: 1 }
+  expect sketch.to_bytes().size == 72 and sketch.to_bytes() == Sketch.new(pinned_seed).to_bytes()
+}
+
+test "a draw moves on when its key is removed, and comes back with the key" {
+  var sketch = with_keys(Sketch.new(pinned_seed), 1000)
+  expect sketch.sample(3).map(survivor => survivor.key) == [179, 872, 785]
+  sketch.remove(179)
+  expect sketch.draw() == Survivor { key: 872, count: 1 }
+  sketch.add(179, -4)
+  expect sketch.draw() == Survivor { key: 179, count: -4 }
+}
+
+// These keys are all in level 0, and key 2 is in level 1.
+test "a sketch that lists no keys has no upper end, even if none was ever removed" {
+  var sketch = Sketch.new(pinned_seed, 8)
+  for key in [0, 1, 8, 9, 13, 14, 16, 19, 26] { sketch.add(key) }
+  expect sketch.count_survivors() == estimated(9, 9, Int.max_value(), Int.max_value())
+  expect sketch.net_count(2) fails Crowded {}
+  expect sketch.net_difference(Sketch.new(pinned_seed, 8), 2) == 0
+
+  sketch.add(2)
+  expect sketch.count_survivors() == estimated(10, 10, 20, 17)
+}
+
+test "after a full repair, the estimate keeps its upper end if the smaller capacity is below 8" {
+  (ours, empty) = (with_keys(Sketch.new(pinned_seed), 1000), Sketch.new(pinned_seed, 7))
+  listed = ours.differences(empty).survivors()
+  theirs = repaired(empty, listed)
+  expect listed.size == 15 and ours.differences(theirs) == :partial([])
+  expect ours.count_differences(theirs) == estimated(91, 256, 543, 311)
+  expect theirs.count_differences(ours) == estimated(91, 256, 543, 311)
+}
+
+test "an old save that's saved again has a checksum, and keeps any damage that it had" {
+  (old_save, expected): (List<u8>, Recovery) = each(
+    (old_bytes(of_counts(pinned_seed, 16, [(7, 3)])), complete([(7, 3)])),
+    (old_save_with_damaged_seed(), :partial([])),
+  )
+
+  save = Sketch.from_bytes(old_save).to_bytes()
+  expect Sketch.from_bytes(save, require_checksum: true).recover() == expected
+}
+
+expect "{Crowded {}}" == "a level has more survivors than the sketch's capacity"
+expect "{Malformed {}}" == "the bytes aren't a sketch"
