@@ -3,32 +3,63 @@ import random
 import sim
 import tasks
 
-fn seeded(number: Int, capacity: Capacity = default_capacity) -> Sketch {
+// Building sketches
+
+const pinned_seed = "0123456789abcdef"
+const other_seed = "fedcba9876543210"
+
+// The first key that each level gets under the pinned seed, found by a search with a SipHash
+// written in C. A stream needs billions of keys to reach the last of these levels.
+const first_keys: List<Int> = [
+  0, 2, 7, 3, 6, 32, 137, 97, 785, 872, 179, 1196, 20_478, 9048, 63_424, 13_002, 83_278, 14_301,
+  110_368, 2_624_048, 3_197_655, 10_386_625, 18_596_301, 22_274_003, 12_830_320, 7_973_829,
+  228_586_194, 125_177_927, 373_118_309, 1_540_651_204, 2_484_842_627, 995_645_348, 3_513_593_447,
+]
+
+// Returns one of as many different seeds as a test needs.
+fn seed_from(number: Int) -> List<u8> {
   var rng = random.new(number)
-  Sketch.new(rng.bytes(seed_size), capacity)
+  rng.bytes(seed_size)
 }
 
-fn with_keys(take sketch: Sketch, key_count: Size) -> Sketch {
-  for key in 0..key_count { sketch.add(key) }
+// A key, and what's added to its count.
+type Update = (Int, Int)
+
+fn sketch_of(
+  updates: [Update],
+  capacity: Capacity = default_capacity,
+  seed: [u8] = pinned_seed,
+) -> Sketch {
+  var sketch = Sketch.new(seed, capacity)
+  for (key, count) in updates { sketch.add(key, count) }
   sketch
 }
 
-data Update { key: Int, count: Int }
-
-fn sketch_of(updates: [Update], seed: Int, capacity: Capacity = 3) -> Sketch {
-  var sketch = seeded(seed, capacity)
-  for update in updates { sketch.add(update.key, update.count) }
-  sketch
+// Returns an update for each key from 0 up to the limit.
+fn keys_below(limit: Size, count: Int = 1) -> List<Update> {
+  List.filled_by(limit, key => (key, count))
 }
 
-expect seeded(1).is_empty() and seeded(1).draw() is none and seeded(1).sample(3) == []
-expect with_keys(seeded(1), 100).sample(0) == []
+// Generated updates of this kind land on a few keys, so that they often cancel.
+type SmallUpdate = (SmallNumber, SmallNumber)
+type SmallNumber = Int where -4 <= it <= 4
+
+fn widened(updates: [SmallUpdate]) -> List<Update> {
+  updates.map(((key, count)) => (Int(key), Int(count)))
+}
+
+test "a new sketch is empty, and has nothing to draw" {
+  sketch = Sketch.new(seed_from(1))
+  expect sketch.is_empty() and sketch.draw() is none and sketch.sample(3) == []
+}
+
+expect sketch_of(keys_below(100), seed: seed_from(1)).sample(0) == []
 
 // With another default, new sketches would refuse to merge with those that were saved.
 expect Sketch.new(pinned_seed).capacity == 16
 
 test "the one survivor of many keys is drawn" {
-  var sketch = with_keys(seeded(1), 5000)
+  var sketch = sketch_of(keys_below(5000), seed: seed_from(1))
   sketch.add(1234, 6)
   for key in 0..5000 { sketch.remove(key) }
   expect not sketch.is_empty()
@@ -38,14 +69,14 @@ test "the one survivor of many keys is drawn" {
 
 test "a net count may be negative, or too large for an Int" {
   count = each(Int.min_value(), -1, Int.max_value())
-  var sketch = seeded(1)
+  var sketch = Sketch.new(seed_from(1))
   for _ in 0..3 { sketch.remove(-9, count) }
   expect sketch.draw() == Survivor { key: -9, count: -3 * i128(count) }
 }
 
 test "a count is exact below 2^126, and wraps from there" {
   sign = each(1, -1)
-  var sketch = sketch_of([Update { key: 9, count: sign }], 1)
+  var sketch = sketch_of([(9, sign)], 3, seed_from(1))
   for _ in 0..126 { sketch.merge(copy sketch) }
   largest: i128 = (1 << 126) - 1
   expect sketch.draw() == Survivor { key: 9, count: -sign * largest }
@@ -54,35 +85,35 @@ test "a count is exact below 2^126, and wraps from there" {
   expect sketch.draw() == Survivor { key: 9, count: sign * largest }
 }
 
-test "removing what was added restores it" (seed: Int, kept: List<Update>, undone: List<Update>) {
-  var sketch = sketch_of(undone + kept, seed)
-  for update in undone { sketch.remove(update.key, update.count) }
-  expect sketch == sketch_of(kept, seed)
+test "removing what was added restores it" (seed: Seed, kept: List<Update>, undone: List<Update>) {
+  var sketch = sketch_of(undone + kept, 3, seed)
+  for (key, count) in undone { sketch.remove(key, count) }
+  expect sketch == sketch_of(kept, 3, seed)
 }
 
-test "the order of updates doesn't matter" (seed: Int, updates: List<Update>) {
-  var shuffled = copy updates, rng = random.new(seed)
+test "the order of updates doesn't matter" (seed: Seed, updates: List<Update>, order: Int) {
+  var shuffled = copy updates, rng = random.new(order)
   rng.shuffle(edit shuffled)
-  expect sketch_of(shuffled, seed) == sketch_of(updates, seed)
+  expect sketch_of(shuffled, 3, seed) == sketch_of(updates, 3, seed)
 }
 
 test "merging joins streams, and subtracting parts them" (
-  seed: Int,
+  seed: Seed,
   a: List<Update>,
   b: List<Update>,
 ) {
-  var sketch = sketch_of(a, seed)
-  sketch.merge(sketch_of(b, seed))
-  expect sketch == sketch_of(a + b, seed)
-  sketch.subtract(sketch_of(a, seed))
-  expect sketch == sketch_of(b, seed)
+  var sketch = sketch_of(a, 3, seed)
+  sketch.merge(sketch_of(b, 3, seed))
+  expect sketch == sketch_of(a + b, 3, seed)
+  sketch.subtract(sketch_of(a, 3, seed))
+  expect sketch == sketch_of(b, 3, seed)
 }
 
 test "a seed that differs in any byte is refused, and nothing changes" {
   var seed = [u8(0); seed_size]
-  before = with_keys(Sketch.new(seed), 5)
+  before = sketch_of(keys_below(5), 16, seed)
   seed[each(0..seed_size)] = 1
-  other = with_keys(Sketch.new(seed), 5)
+  other = sketch_of(keys_below(5), 16, seed)
 
   var sketch = copy before
   expect sketch.merge(other) fails :different_seeds
@@ -91,15 +122,15 @@ test "a seed that differs in any byte is refused, and nothing changes" {
 }
 
 test "a smaller capacity is refused, even in an empty sketch" {
-  var sketch = seeded(1, 4)
-  other = seeded(1, 3)
+  var sketch = Sketch.new(seed_from(1), 4)
+  other = Sketch.new(seed_from(1), 3)
   expect sketch.merge(other) fails :different_capacities
   expect sketch.subtract(other) fails :different_capacities
 }
 
 test "if the capacities differ too, the refusal names the seeds" {
-  var sketch = seeded(1, 3)
-  other = seeded(2, each(2, 4))
+  var sketch = Sketch.new(seed_from(1), 3)
+  other = Sketch.new(seed_from(2), each(2, 4))
   expect sketch.merge(other) fails :different_seeds
   expect sketch.subtract(other) fails :different_seeds
   expect sketch.differences(other) fails :different_seeds
@@ -120,8 +151,8 @@ test "a seed of the wrong size panics, and so does a capacity outside 1 to 2^56"
 
 test "every survivor is drawn about as often, whatever its count" {
   var draws = [0; 10]
-  for seed in 0..2000 {
-    var sketch = seeded(seed, 10)
+  for number in 0..2000 {
+    var sketch = Sketch.new(seed_from(number), 10)
     for digit in 0..10 { sketch.add(digit << 32, (-10).pow(digit)) }
     survivor = sketch.draw() else panic("ten keys survive")
     draws[survivor.key >> 32] += 1
@@ -134,8 +165,9 @@ test "every survivor is drawn about as often, whatever its count" {
 // Counts how many of 2000 seeds fail to give a sample.
 fn failures(capacity: Capacity, key_count: Size, size: Size) -> Int {
   var failed = 0
-  for seed in 0..2000 {
-    _ = with_keys(seeded(seed, capacity), key_count).sample(size) catch _ { failed += 1 }
+  for number in 0..2000 {
+    sketch = sketch_of(keys_below(key_count), capacity, seed_from(number))
+    _ = sketch.sample(size) catch _ { failed += 1 }
   }
 
   failed
@@ -149,7 +181,7 @@ test "queries fail no more often than stated" {
 }
 
 test "a few differences between two large streams are all found" {
-  ours = with_keys(seeded(1), 5000)
+  ours = sketch_of(keys_below(5000), seed: seed_from(1))
   var theirs = copy ours
   expect ours.differences(theirs) == :complete([])
 
@@ -161,19 +193,20 @@ test "a few differences between two large streams are all found" {
 }
 
 test "many differences give examples" {
-  recovery = with_keys(seeded(1), 3000).differences(with_keys(seeded(1), 2000))
-  :partial(examples) = recovery else panic("a thousand keys differ")
+  ours = sketch_of(keys_below(3000), seed: seed_from(1))
+  theirs = sketch_of(keys_below(2000), seed: seed_from(1))
+  :partial(examples) = ours.differences(theirs) else panic("a thousand keys differ")
   expect examples.size > 0
   expect examples.all(example => 2000 <= example.key < 3000 and example.count == 1)
 }
 
-expect seeded(1).differences(seeded(2)) fails :different_seeds
-expect seeded(1, 3).differences(seeded(1, 4)) == :complete([])
+expect Sketch.new(seed_from(1)).differences(Sketch.new(seed_from(2))) fails :different_seeds
+expect Sketch.new(seed_from(1), 3).differences(Sketch.new(seed_from(1), 4)) == :complete([])
 
 // The plain version keeps every key's net count.
 fn net_counts(updates: [Update]) -> Map<Int, i128> {
   var counts = Map<Int, i128>()
-  for update in updates { counts.get_or_insert(update.key, 0) += update.count }
+  for (key, count) in updates { counts.get_or_insert(key, 0) += count }
   counts.retain((_, count) => count != 0)
   counts
 }
@@ -182,10 +215,6 @@ fn are_distinct_and_true(found: [Survivor], counts: Map<Int, i128>) -> Bool {
   Set.of(found.map(survivor => survivor.key)).size == found.size
     and found.all(survivor => counts.get(survivor.key) == survivor.count)
 }
-
-// These land on a few keys, so that they often cancel.
-type SmallNumber = Int where -4 <= it <= 4
-data SmallUpdate { key: SmallNumber, count: SmallNumber }
 
 fn expect_right(recovery: Recovery, counts: Map<Int, i128>, capacity: Capacity) {
   match recovery {
@@ -238,27 +267,26 @@ fn asked(sketch: Sketch, key: Int) -> i128? {
 }
 
 test "differences agree with a Map" (
-  seed: Int,
+  seed: Seed,
   common: List<Update>,
   a: List<SmallUpdate>,
   b: List<SmallUpdate>,
 ) {
-  ours = a.map(update => Update { key: update.key, count: update.count })
-  theirs = b.map(update => Update { key: update.key, count: update.count })
-  counts = net_counts(ours + theirs.map(update => Update { ..update, count: -update.count }))
-  (first, second) = (sketch_of(common + ours, seed), sketch_of(theirs + common, seed))
+  (ours, theirs) = (widened(a), widened(b))
+  counts = net_counts(ours + theirs.map(((key, count)) => (key, -count)))
+  (first, second) = (sketch_of(common + ours, 3, seed), sketch_of(theirs + common, 3, seed))
   expect_right(first.differences(second), counts, 3)
   expect_right_tally(first.count_differences(second), counts, first)
-  for key in Set.of((common + ours + theirs).map(update => update.key)) {
+  for key in Set.of((common + ours + theirs).map(((key, _)) => key)) {
     answer: i128? = first.net_difference(second, key) catch Crowded(_) { none }
     expect answer == expected_difference(key, counts, first)
   }
 }
 
-test "answers agree with a Map" (seed: Int, large: List<Update>, small: List<SmallUpdate>) {
-  updates = large + small.map(update => Update { key: update.key, count: update.count })
+test "answers agree with a Map" (seed: Seed, large: List<Update>, small: List<SmallUpdate>) {
+  updates = large + widened(small)
   counts = net_counts(updates)
-  sketch = sketch_of(updates, seed, each(1, 4))
+  sketch = sketch_of(updates, each(1, 4), seed)
   expect sketch.is_empty() == counts.is_empty()
   expect_right(sketch.recover(), counts, sketch.capacity)
   expect_right_tally(sketch.count_survivors(), counts, sketch)
@@ -273,7 +301,7 @@ test "answers agree with a Map" (seed: Int, large: List<Update>, small: List<Sma
 }
 
 test "keys that all share a level are recovered up to the capacity, and then refused" {
-  var sketch = seeded(1)
+  var sketch = Sketch.new(seed_from(1))
   keys = List.filled_by(200, key => key).filter(key => level_of(sketch.seed, key) == 0)
   for key in keys[..sketch.capacity] { sketch.add(key) }
   expect sketch.recover() is :complete(found) and found.size == sketch.capacity
@@ -285,7 +313,7 @@ test "keys that all share a level are recovered up to the capacity, and then ref
 
 // Each of three levels is empty, full or crowded, in every combination.
 test "a sample fails just when it needs a crowded level, and is never cut short" {
-  var sketch = seeded(1, 2)
+  var sketch = Sketch.new(seed_from(1), 2)
   by_rank = List.filled_by(100, key => key).sorted_by(key => hashes.rank(sketch.seed, key))
   var readable = List<Survivor>(), before_crowded: Size? = none
   for at in reverse 0..3 {
@@ -309,23 +337,23 @@ test "a sample fails just when it needs a crowded level, and is never cut short"
   }
 }
 
-test "a sketch reads back from its bytes" (seed: Int, updates: List<Update>) {
-  sketch = sketch_of(updates, seed)
+test "a sketch reads back from its bytes" (seed: Seed, updates: List<Update>) {
+  sketch = sketch_of(updates, 3, seed)
   expect Sketch.from_bytes(sketch.to_bytes()) == sketch
   expect Sketch.from_bytes(old_bytes(sketch)) == sketch
   expect sketch.to_bytes().size <= old_bytes(sketch).size + 32
 }
 
 test "old bytes that are cut short, or have one bit changed, give no wrong answer" {
-  updates = List.filled_by(2, key => Update { key, count: -5 })
-  var encoded = old_bytes(sketch_of(updates, 1, 2))
+  updates = keys_below(2, count: -5)
+  var encoded = old_bytes(sketch_of(updates, 2, seed_from(1)))
   at = each(0..encoded.size)
   expect Sketch.from_bytes(encoded[..at]) fails Malformed {}
 
   encoded[at] ^= each(1, 0x80)
   damaged = Sketch.from_bytes(encoded) catch _ { return }
   expect damaged.recover() is :partial(found) and are_distinct_and_true(found, net_counts(updates))
-  for update in updates { expect asked(damaged, update.key) is none | some(-5) }
+  for (key, _) in updates { expect asked(damaged, key) is none | some(-5) }
 }
 
 test "a saved sum that's outside the field is refused" {
@@ -361,7 +389,7 @@ test "saved levels of the wrong number or size are refused" {
 
 // Sketches from different releases have to merge, so this pins the hashes as well as the layout.
 test "a sketch's bytes don't change" {
-  var sketch = Sketch.new("0123456789abcdef", 1)
+  var sketch = Sketch.new(pinned_seed, 1)
   sketch.add(5, 3)
   sketch.remove(-2)
   expected_old = "82ad17e9eca202e79bf7fe62621fffffffffffffff7f1ffeffffffffffffff62"
@@ -379,22 +407,12 @@ test "a sketch's bytes don't change" {
 
 // The ranks are a random order, so this is what makes a whole sample uniform.
 test "a sample is the survivors with the lowest ranks" {
-  var sketch = with_keys(seeded(each(0..3)), 2000)
+  var sketch = sketch_of(keys_below(2000), seed: seed_from(each(0..3)))
   for key in 300..2000 { sketch.remove(key) }
   by_rank = List.filled_by(300, key => key).sorted_by(key => hashes.rank(sketch.seed, key))
   expect sketch.sample(4).map(survivor => survivor.key) == by_rank[..4]
   expect sketch.recover().survivors()[..4] == sketch.sample(4)
 }
-
-// The first key that each level gets under this seed, found by a search with a SipHash written in
-// C. A stream needs billions of keys to reach the last of these levels.
-const pinned_seed = "0123456789abcdef"
-
-const first_keys: List<Int> = [
-  0, 2, 7, 3, 6, 32, 137, 97, 785, 872, 179, 1196, 20_478, 9048, 63_424, 13_002, 83_278, 14_301,
-  110_368, 2_624_048, 3_197_655, 10_386_625, 18_596_301, 22_274_003, 12_830_320, 7_973_829,
-  228_586_194, 125_177_927, 373_118_309, 1_540_651_204, 2_484_842_627, 995_645_348, 3_513_593_447,
-]
 
 test "the sparse levels are used, and each keeps its own keys" {
   var sketch = Sketch.new(pinned_seed, 1)
@@ -444,7 +462,7 @@ test "a saved level that's in the wrong place counts as crowded" {
 
 // A large sketch, and the same one without a key of its densest level and a key of a sparse one.
 fn before_and_after_two_removals() -> (Sketch, Sketch) {
-  first = with_keys(Sketch.new(pinned_seed), 100_000)
+  first = sketch_of(keys_below(100_000))
   var second = copy first
   second.remove(0)
   second.remove(785)
@@ -508,13 +526,13 @@ fn damaged(save: [u8], another: [u8], damage: Damage) -> List<u8> {
 }
 
 test "a save is refused after any damage" (
-  seed: Int,
+  seed: Seed,
   common: List<Update>,
   later: List<Update>,
   damages: Damages,
 ) {
-  save = sketch_of(common + later, seed).to_bytes()
-  another = sketch_of(common, seed).to_bytes()
+  save = sketch_of(common + later, 3, seed).to_bytes()
+  another = sketch_of(common, 3, seed).to_bytes()
   var encoded = copy save
   for damage in damages {
     expect_refused_unless_whole(damaged(save, another, damage), [save, another])
@@ -532,12 +550,12 @@ fn expect_every_mix_refused(a: List<u8>, b: List<u8>) {
 }
 
 test "every mix of two saves is refused, even if one is old" (
-  seed: Int,
+  seed: Seed,
   common: List<Update>,
   later: List<Update>,
 ) {
-  earlier = sketch_of(common, seed, 1)
-  save = sketch_of(common + later, seed, 1).to_bytes()
+  earlier = sketch_of(common, 1, seed)
+  save = sketch_of(common + later, 1, seed).to_bytes()
   expect_every_mix_refused(save, each(earlier.to_bytes(), old_bytes(earlier)))
 }
 
@@ -560,7 +578,7 @@ test "an old save with one sector of a new one in it is refused" {
 }
 
 test "a save that has lost either end, or both, doesn't pass as an old one" {
-  save = sketch_of_seven(3).to_bytes()
+  save = sketch_of([(7, 3)], 1).to_bytes()
   for from in 0..save.size {
     for to in from..=save.size { expect_refused_unless_whole(save[from..to], [save]) }
   }
@@ -575,19 +593,13 @@ test "every mix with an old save of the same size is refused" {
   expect_every_mix_refused(save, old_bytes(earlier))
 }
 
-fn sketch_of_seven(count: Int) -> Sketch {
-  var sketch = Sketch.new(pinned_seed, 1)
-  sketch.add(7, count)
-  sketch
-}
-
 fn with_bit_changed(take encoded: List<u8>, bit: Size) -> List<u8> {
   encoded[bit / 8] ^= 1 << (bit % 8)
   encoded
 }
 
 test "a save with any bit changed, cut anywhere or with any byte added is refused" {
-  save = sketch_of_seven(3).to_bytes()
+  save = sketch_of([(7, 3)], 1).to_bytes()
   for bit in 0..8 * save.size {
     expect Sketch.from_bytes(with_bit_changed(save, bit)) fails Malformed {}
   }
@@ -605,15 +617,15 @@ test "a save from before the checksum reads, is saved anew, and merges" {
     + "5030313233343536373839616263646566"
 
   var sketch = Sketch.from_bytes(codec.from_hex(hex) else panic("it's hex"))
-  expect sketch == sketch_of_seven(3)
-  expect sketch.to_bytes() == sketch_of_seven(3).to_bytes()
+  expect sketch == sketch_of([(7, 3)], 1)
+  expect sketch.to_bytes() == sketch_of([(7, 3)], 1).to_bytes()
 
-  sketch.merge(sketch_of_seven(-2))
+  sketch.merge(sketch_of([(7, -2)], 1))
   expect sketch.recover() == :complete([Survivor { key: 7, count: 1 }])
 }
 
 test "a save reads up to the limit, and is too large above it" {
-  sketch = with_keys(Sketch.new(pinned_seed, 17), 5)
+  sketch = sketch_of(keys_below(5), 17)
   save = each(sketch.to_bytes(), old_bytes(sketch))
   expect Sketch.from_bytes(save) == sketch
   for limit in [17, 18, Int.max_value()] { expect Sketch.from_bytes_up_to(save, limit) == sketch }
@@ -626,7 +638,7 @@ expect "{TooLarge { capacity: 17, max_capacity: 16 }}"
   == "the sketch's capacity of 17 is above the limit of 16"
 
 test "a damaged save is malformed, whatever the limit" {
-  save = with_keys(Sketch.new(pinned_seed, 17), 5).to_bytes()
+  save = sketch_of(keys_below(5), 17).to_bytes()
   for bit in 0..8 * save.size {
     encoded = with_bit_changed(save, bit)
     expect Sketch.from_bytes(encoded) fails Malformed {}
@@ -642,7 +654,7 @@ fn read_with_no_limit(encoded: [u8]) -> Sketch fails Malformed { Sketch.from_byt
 expect read_with_no_limit([]) fails Malformed {}
 
 fn with_ten_keys_overdrawn(capacity: Capacity) -> Sketch {
-  var sketch = with_keys(Sketch.new(pinned_seed, capacity), 1000)
+  var sketch = sketch_of(keys_below(1000), capacity)
   for key in 0..10 {
     for _ in 0..3 { sketch.remove(key) }
   }
@@ -666,17 +678,17 @@ test "a shrunk sketch is the one that its capacity would have given" {
   expect original == with_ten_keys_overdrawn(64)
 }
 
-test "a shrunk sketch takes further updates" (seed: Int, early: List<Update>, late: List<Update>) {
+test "a shrunk sketch takes further updates" (seed: Seed, early: List<Update>, late: List<Update>) {
   capacity = each(1..=3)
-  var sketch = sketch_of(early, seed).shrunk(capacity)
-  for update in late { sketch.add(update.key, update.count) }
-  expect sketch == sketch_of(early + late, seed, capacity)
+  var sketch = sketch_of(early, 3, seed).shrunk(capacity)
+  for (key, count) in late { sketch.add(key, count) }
+  expect sketch == sketch_of(early + late, capacity, seed)
 }
 
 test "shrinking to a capacity below 1 panics" {
   sim.allow_panics(1)
   capacity = each(0, -1)
-  expect tasks.isolated(() => seeded(1).shrunk(capacity)) fails tasks.StopReport {
+  expect tasks.isolated(() => Sketch.new(seed_from(1)).shrunk(capacity)) fails tasks.StopReport {
     reason: :panic,
     ..,
   }
@@ -684,14 +696,8 @@ test "shrinking to a capacity below 1 panics" {
 
 expect "{CannotGrow { capacity: 64, requested: 65 }}" == "a sketch of capacity 64 can't grow to 65"
 
-fn of_counts(seed: [u8], capacity: Capacity, counts: [(Int, Int)]) -> Sketch {
-  var sketch = Sketch.new(seed, capacity)
-  for (key, count) in counts { sketch.add(key, count) }
-  sketch
-}
-
 fn larger_and_smaller(smaller_seed: [u8]) -> (Sketch, Sketch) {
-  (of_counts(pinned_seed, 16, [(1, 1), (2, 5)]), of_counts(smaller_seed, 4, [(2, 1), (3, 1)]))
+  (sketch_of([(1, 1), (2, 5)]), sketch_of([(2, 1), (3, 1)], 4, smaller_seed))
 }
 
 fn complete(counts: [(Int, Int)]) -> Recovery {
@@ -721,7 +727,7 @@ test "a sketch merges and subtracts a larger one, but not a smaller" {
 }
 
 test "another seed is refused, whichever sketch is larger" {
-  (larger, smaller) = larger_and_smaller("fedcba9876543210")
+  (larger, smaller) = larger_and_smaller(other_seed)
   (before, other) = each((larger, smaller), (smaller, larger))
   var sketch = copy before
   expect sketch.merge(other) fails :different_seeds
@@ -732,12 +738,12 @@ test "another seed is refused, whichever sketch is larger" {
 }
 
 test "a larger sketch acts as if it had the smaller capacity" (
-  seed: Int,
+  seed: Seed,
   a: List<Update>,
   b: List<Update>,
 ) {
   (small_a, small_b, large_b) =
-    (sketch_of(a, seed, 2), sketch_of(b, seed, 2), sketch_of(b, seed, 5))
+    (sketch_of(a, 2, seed), sketch_of(b, 2, seed), sketch_of(b, 5, seed))
   expect small_a.differences(large_b) == small_a.differences(small_b)
   expect large_b.differences(small_a) == small_b.differences(small_a)
   expect small_a.count_differences(large_b) == small_a.count_differences(small_b)
@@ -745,25 +751,27 @@ test "a larger sketch acts as if it had the smaller capacity" (
 
   var sketch = copy small_a
   sketch.merge(large_b)
-  expect sketch == sketch_of(a + b, seed, 2)
-  sketch.subtract(sketch_of(a, seed, 3))
+  expect sketch == sketch_of(a + b, 2, seed)
+  sketch.subtract(sketch_of(a, 3, seed))
   expect sketch == small_b
 }
 
 expect Sketch.new(pinned_seed).count_survivors() == Tally { keys: :exact(0), advice: 1 }
 
-fn twenty_keys(count: Int) -> Sketch {
-  of_counts(pinned_seed, default_capacity, List.filled_by(20, key => (key, count)))
-}
-
 fn twenty_keys_left_of_many() -> Sketch {
-  var sketch = with_keys(Sketch.new(pinned_seed), 100_000)
+  var sketch = sketch_of(keys_below(100_000))
   for key in 20..100_000 { sketch.remove(key) }
   sketch
 }
 
 test "each key counts once, and the count is exact until a level is crowded" {
-  sketch = each(twenty_keys(1), twenty_keys(-5), twenty_keys(1_000_000), twenty_keys_left_of_many())
+  sketch = each(
+    sketch_of(keys_below(20)),
+    sketch_of(keys_below(20, count: -5)),
+    sketch_of(keys_below(20, count: 1_000_000)),
+    twenty_keys_left_of_many(),
+  )
+
   expect sketch.count_survivors() == Tally { keys: :exact(20), advice: 8 }
   expect sketch.shrunk(8).count_survivors() == Tally { keys: :exact(20), advice: 8 }
   crowded = sketch.shrunk(7).count_survivors()
@@ -771,10 +779,10 @@ test "each key counts once, and the count is exact until a level is crowded" {
 }
 
 test "exact advice is the smallest capacity that lists every key" (
-  seed: Int,
+  seed: Seed,
   updates: List<Update>,
 ) {
-  sketch = sketch_of(updates, seed, 8)
+  sketch = sketch_of(updates, 8, seed)
   answer = sketch.count_survivors()
   for capacity in 1..=8 {
     expect (sketch.shrunk(capacity).recover() is :complete(_)) == (capacity >= answer.advice)
@@ -785,8 +793,8 @@ test "estimates from real seeds seldom miss, and are close at the default capaci
   set_time_limit(120s)
   (key_count, capacity) = (each(60, 1000, 10_000), each(1, 16))
   var missed = 0, within_two = 0
-  for seed in 0..200 {
-    answer = with_keys(seeded(seed, capacity), key_count).count_survivors()
+  for number in 0..200 {
+    answer = sketch_of(keys_below(key_count), capacity, seed_from(number)).count_survivors()
     Estimate { low, likely, high } = match answer.keys {
       :exact(count) => Estimate { low: count, likely: count, high: count }
       :estimate(range) => range
@@ -823,8 +831,9 @@ test "a second round at the advised capacity lists every difference" {
   set_time_limit(120s)
   expected = List.filled_by(100, at => Survivor { key: 1000 + at, count: 1 })
   var listed = 0
-  for seed in 0..20 {
-    (ours, theirs) = (with_keys(seeded(seed, 256), 1100), with_keys(seeded(seed, 256), 1000))
+  for number in 0..20 {
+    ours = sketch_of(keys_below(1100), 256, seed_from(number))
+    theirs = sketch_of(keys_below(1000), 256, seed_from(number))
     answer = ours.count_differences(sent_at(theirs, 16))
     expect answer.keys is :estimate(_)
 
@@ -848,8 +857,8 @@ test "a key's count is given by a sketch that was merged, shrunk or saved, and n
   built.add(9)
   built.remove(9)
 
-  var merged = of_counts(pinned_seed, 16, [(7, 1), (9, 1)])
-  merged.merge(of_counts(pinned_seed, 32, [(7, 2), (8, -2), (9, -1)]))
+  var merged = sketch_of([(7, 1), (9, 1)])
+  merged.merge(sketch_of([(7, 2), (8, -2), (9, -1)], 32))
   sketch = each(
     built,
     merged,
@@ -875,7 +884,7 @@ test "keys that are left have their counts, and the many that canceled out have 
 }
 
 test "among many survivors, only the keys of the sparse levels have an answer" {
-  sketch = with_keys(with_keys(Sketch.new(pinned_seed), 100_000), 100_000)
+  sketch = sketch_of(keys_below(100_000) + keys_below(100_000))
   expect sketch.draw() == Survivor { key: 14_301, count: 2 }
   expect sketch.net_count(14_301) == 2
   :partial(examples) = sketch.recover() else panic("100,000 keys survive")
@@ -888,27 +897,27 @@ test "among many survivors, only the keys of the sparse levels have an answer" {
 }
 
 test "one key's count agrees with a Map" (
-  seed: Int,
+  seed: Seed,
   large: List<Update>,
   small: List<SmallUpdate>,
   stranger: Int,
 ) {
-  updates = large + small.map(update => Update { key: update.key, count: update.count })
+  updates = large + widened(small)
   counts = net_counts(updates)
-  sketch = sketch_of(updates, seed, each(1, 4))
-  for key in Set.of(updates.map(update => update.key) + [stranger]) {
+  sketch = sketch_of(updates, each(1, 4), seed)
+  for key in Set.of(updates.map(((key, _)) => key) + [stranger]) {
     expect asked(sketch, key) == expected_answer(key, counts, sketch)
   }
 }
 
 test "an old save with a damaged seed doesn't say that a survivor is gone" {
-  var encoded = old_bytes(sketch_of_seven(3))
+  var encoded = old_bytes(sketch_of([(7, 3)], 1))
   encoded[encoded.size - each(1..=seed_size)] ^= 1
   expect Sketch.from_bytes(encoded).net_count(7) fails Crowded {}
 }
 
 test "an empty level gives 0 as long as a denser or a sparser one gives back a key" {
-  var sketch = of_counts(pinned_seed, 1, [(0, 1), (1, 1)])
+  var sketch = sketch_of([(0, 1), (1, 1)], 1)
   expect sketch.recover() == :partial([])
   expect sketch.net_count(first_keys[2]) fails Crowded {}
 
@@ -939,14 +948,14 @@ test "one key's difference is given either way round, however much is shared" {
 }
 
 test "asking about one key is refused for another seed, either way round" {
-  (larger, smaller) = with_many_shared_keys("fedcba9876543210")
+  (larger, smaller) = with_many_shared_keys(other_seed)
   expect larger.net_difference(smaller, 1) fails Mismatch.different_seeds
   expect smaller.net_difference(larger, 1) fails Mismatch.different_seeds
 }
 
 // Keys 0 and 1 share level 0, and key 2 is in level 1.
 test "one key's difference is worked out at the smaller capacity" {
-  ours = with_keys(Sketch.new(pinned_seed), 3)
+  ours = sketch_of(keys_below(3))
   expect ours.net_difference(Sketch.new(pinned_seed, 2), 0) == 1
 
   smallest = Sketch.new(pinned_seed, 1)
@@ -966,7 +975,7 @@ fn estimated(low: Int, likely: Int, high: Int, advice: Int) -> Tally {
 }
 
 test "once every listed difference is repaired, the estimate has no upper end" {
-  (ours, empty) = (with_keys(Sketch.new(pinned_seed), 1000), Sketch.new(pinned_seed))
+  (ours, empty) = (sketch_of(keys_below(1000)), Sketch.new(pinned_seed))
   listed = ours.differences(empty).survivors()
   expect listed.size == 27 and listed[0].key == 179
   expect ours.count_differences(empty) == estimated(397, 864, 1615, 877)
@@ -983,7 +992,7 @@ fn without_listed(take sketch: Sketch) -> Sketch {
 }
 
 test "once every listed survivor is removed, the estimate has no upper end from capacity 8 up" {
-  sketch = with_keys(Sketch.new(pinned_seed, 8), 1000)
+  sketch = sketch_of(keys_below(1000), 8)
   expect sketch.recover().survivors().size == 15
   drained = without_listed(sketch)
   expect drained.count_survivors() == estimated(110, 288, Int.max_value(), Int.max_value())
@@ -994,13 +1003,13 @@ type KeyTotal = Size where it <= 400
 
 // The keys that are left were chosen by the sketch's own answer, so no stated chance covers them.
 test "after a full repair, neither the range nor the advice falls short of what's left" (
-  seed: Int,
+  seed: Seed,
   key_count: KeyTotal,
 ) {
   capacity = each(8, 9, 16)
-  (ours, empty) = (with_keys(seeded(seed, 16), key_count), seeded(seed, capacity))
+  (ours, empty) = (sketch_of(keys_below(key_count), 16, seed), Sketch.new(seed, capacity))
   listed = ours.differences(empty).survivors()
-  var left = net_counts(List.filled_by(key_count, key => Update { key, count: 1 }))
+  var left = net_counts(keys_below(key_count))
   expect_right_tally(ours.count_differences(empty), left, empty)
 
   for difference in listed { _ = left.swap_remove(difference.key) }
@@ -1016,7 +1025,7 @@ test "after a full repair, neither the range nor the advice falls short of what'
 }
 
 test "each repaired key differs by 0, though no key is listed any more" {
-  (ours, empty) = (with_keys(Sketch.new(pinned_seed), 1000), Sketch.new(pinned_seed))
+  (ours, empty) = (sketch_of(keys_below(1000)), Sketch.new(pinned_seed))
   listed = ours.differences(empty).survivors()
   var theirs = repaired(empty, listed)
   expect listed.size == 27 and ours.differences(theirs) == :partial([])
@@ -1033,14 +1042,13 @@ test "each repaired key differs by 0, though no key is listed any more" {
 // What the releases before the checksum wrote for key 7 at count 3, but with its seed's last byte
 // changed from f to d.
 fn old_save_with_damaged_seed() -> List<u8> {
-  var save = old_bytes(of_counts(pinned_seed, 16, [(7, 3)]))
+  var save = old_bytes(sketch_of([(7, 3)]))
   save[save.size - 1] = 'd'
   save
 }
 
 test "an old save with a damaged seed is crowded by itself, and isn't compared with the original" {
-  (damaged, intact) =
-    (Sketch.from_bytes(old_save_with_damaged_seed()), of_counts(pinned_seed, 16, [(7, 3)]))
+  (damaged, intact) = (Sketch.from_bytes(old_save_with_damaged_seed()), sketch_of([(7, 3)]))
   expect damaged.net_count(7) fails Crowded {}
   expect damaged.differences(intact) fails :different_seeds
   expect damaged.net_difference(intact, 7) fails Mismatch.different_seeds
@@ -1048,10 +1056,13 @@ test "an old save with a damaged seed is crowded by itself, and isn't compared w
 }
 
 test "a listed key can be asked about after any or all of the listed keys are repaired" (
-  seed: Int,
+  seed: Seed,
   key_count: KeyTotal,
+  choices: Int,
 ) {
-  var rng = random.new(seed), ours = seeded(seed, 4), theirs = seeded(seed, each(1, 3, 8))
+  var rng = random.new(choices)
+  var ours = Sketch.new(seed, 4)
+  var theirs = Sketch.new(seed, each(1, 3, 8))
   for key in 0..key_count {
     ours.add(key, rng.below(5) - 2)
     theirs.add(key, rng.below(5) - 2)
@@ -1073,20 +1084,23 @@ test "a sample may be as large as any Int" {
   size = each(72_057_594_037_927_937, Int.max_value())
   var sketch = Sketch.new(pinned_seed)
   expect sketch.sample(size) == []
-  expect with_keys(sketch, 1000).sample(size) fails Crowded {}
+  expect sketch_of(keys_below(1000)).sample(size) fails Crowded {}
 
   for _ in 0..3 { sketch.add(7) }
   expect sketch.sample(size) == [Survivor { key: 7, count: 3 }]
 }
 
 // The compiler checks a size that's written in the source, so these take another path.
-expect sketch_of_seven(3).sample(72_057_594_037_927_937) == [Survivor { key: 7, count: 3 }]
-expect sketch_of_seven(3).sample(Int.max_value()) == [Survivor { key: 7, count: 3 }]
+expect sketch_of([(7, 3)], 1).sample(72_057_594_037_927_937) == [Survivor { key: 7, count: 3 }]
+expect sketch_of([(7, 3)], 1).sample(Int.max_value()) == [Survivor { key: 7, count: 3 }]
 
 test "a sample of a negative size panics" {
   sim.allow_panics(1)
   size = each(-1, Int.min_value())
-  expect tasks.isolated(() => seeded(1).sample(size)) fails tasks.StopReport { reason: :panic, .. }
+  expect tasks.isolated(() => Sketch.new(seed_from(1)).sample(size)) fails tasks.StopReport {
+    reason: :panic,
+    ..,
+  }
 }
 
 // Reads for a caller who accepts only saves that have a checksum.
@@ -1098,13 +1112,13 @@ fn read_checksummed(encoded: [u8], limit: Int?) -> Sketch fails Malformed | TooL
 }
 
 fn old_save_without_last_level() -> List<u8> {
-  sketch = with_keys(Sketch.new(pinned_seed), 10)
+  sketch = sketch_of(keys_below(10))
   last_used = sketch.levels.find_last_where(level => not level.is_empty()) else panic("ten survive")
   bytes.encode(Saved { seed: sketch.seed, levels: sketch.levels[..last_used] })
 }
 
 test "old saves, damaged or intact, are malformed if a checksum is required" {
-  intact = old_bytes(of_counts(pinned_seed, 16, [(7, 3)]))
+  intact = old_bytes(sketch_of([(7, 3)]))
   save = each(old_save_with_damaged_seed(), old_save_without_last_level(), intact)
   expect Sketch.from_bytes(save).capacity == 16
   expect read_checksummed(save, each(none, some(16), some(1))) fails Malformed {}
@@ -1112,7 +1126,7 @@ test "old saves, damaged or intact, are malformed if a checksum is required" {
 }
 
 test "a new save reads in the same way if a checksum is required" {
-  sketch = of_counts(pinned_seed, 16, [(7, 3)])
+  sketch = sketch_of([(7, 3)])
   var save = sketch.to_bytes()
   expect read_checksummed(save, none) == sketch and read_checksummed(save, 16) == sketch
   expect read_checksummed(save, 15) fails TooLarge { capacity: 16, max_capacity: 15 }
@@ -1131,12 +1145,12 @@ test "an old save that's slow to query is too large, or malformed if a checksum 
 }
 
 test "if a checksum is required, nothing but a whole new save is read" (
-  seed: Int,
+  seed: Seed,
   updates: List<Update>,
   damages: Damages,
   limit: Int?,
 ) {
-  sketch = sketch_of(updates, seed)
+  sketch = sketch_of(updates, 3, seed)
   (save, old_save) = (sketch.to_bytes(), old_bytes(sketch))
   (first, another) = each((old_save, save), (save, old_save))
   var versions: List<List<u8>> = [first]
@@ -1158,7 +1172,7 @@ test "an empty sketch's bytes don't change" {
 }
 
 test "subtracting a copy, and then updating by 0, leaves a sketch as good as new" {
-  var sketch = with_keys(Sketch.new(pinned_seed), 1000)
+  var sketch = sketch_of(keys_below(1000))
   sketch.subtract(copy sketch)
   sketch.add(7, 0)
   sketch.remove(8, 0)
@@ -1168,7 +1182,7 @@ test "subtracting a copy, and then updating by 0, leaves a sketch as good as new
 }
 
 test "a draw moves on when its key is removed, and comes back with the key" {
-  var sketch = with_keys(Sketch.new(pinned_seed), 1000)
+  var sketch = sketch_of(keys_below(1000))
   expect sketch.sample(3).map(survivor => survivor.key) == [179, 872, 785]
   sketch.remove(179)
   expect sketch.draw() == Survivor { key: 872, count: 1 }
@@ -1189,7 +1203,7 @@ test "a sketch that lists no keys has no upper end, even if none was ever remove
 }
 
 test "after a full repair, the estimate keeps its upper end if the smaller capacity is below 8" {
-  (ours, empty) = (with_keys(Sketch.new(pinned_seed), 1000), Sketch.new(pinned_seed, 7))
+  (ours, empty) = (sketch_of(keys_below(1000)), Sketch.new(pinned_seed, 7))
   listed = ours.differences(empty).survivors()
   theirs = repaired(empty, listed)
   expect listed.size == 15 and ours.differences(theirs) == :partial([])
@@ -1199,7 +1213,7 @@ test "after a full repair, the estimate keeps its upper end if the smaller capac
 
 test "an old save that's saved again has a checksum, and keeps any damage that it had" {
   (old_save, expected): (List<u8>, Recovery) = each(
-    (old_bytes(of_counts(pinned_seed, 16, [(7, 3)])), complete([(7, 3)])),
+    (old_bytes(sketch_of([(7, 3)])), complete([(7, 3)])),
     (old_save_with_damaged_seed(), :partial([])),
   )
 
