@@ -48,6 +48,133 @@ fn widened(updates: [SmallUpdate]) -> List<Update> {
   updates.map(((key, count)) => (Int(key), Int(count)))
 }
 
+// A generated number of keys, which is small enough to be quick.
+type KeyTotal = Size where it <= 400
+
+// Sketches of capacities 16 and 4, whose counts differ by 1, 4 and -1 for keys 1, 2 and 3.
+fn larger_and_smaller(smaller_seed: [u8]) -> (Sketch, Sketch) {
+  (sketch_of([(1, 1), (2, 5)]), sketch_of([(2, 1), (3, 1)], 4, smaller_seed))
+}
+
+fn sharing_many_keys(take pair: (Sketch, Sketch)) -> (Sketch, Sketch) {
+  for key in 1000..10_000 {
+    pair.0.add(key)
+    pair.1.add(key)
+  }
+
+  pair
+}
+
+fn twenty_keys_left_of_many() -> Sketch {
+  var sketch = sketch_of(keys_below(100_000))
+  for key in 20..100_000 { sketch.remove(key) }
+  sketch
+}
+
+// Makes up each of these differences in the sketch that was behind.
+fn repaired(take theirs: Sketch, differences: [Survivor]) -> Sketch {
+  for difference in differences { theirs.add(difference.key, Int(difference.count)) }
+  theirs
+}
+
+// Writing answers
+
+fn complete(counts: [(Int, Int)]) -> Recovery {
+  :complete(counts.map(((key, count)) => Survivor { key, count }))
+}
+
+fn net_count_or_none(sketch: Sketch, key: Int) -> i128? {
+  sketch.net_count(key) catch Crowded(_) { none }
+}
+
+// The slow model, which keeps every key's net count in a Map
+
+fn net_counts(updates: [Update]) -> Map<Int, i128> {
+  var counts = Map<Int, i128>()
+  for (key, count) in updates { counts.get_or_insert(key, 0) += count }
+  counts.retain((_, count) => count != 0)
+  counts
+}
+
+// How many of these keys each level would get, under the sketch's seed.
+fn level_sizes(keys: [Int], sketch: Sketch) -> List<Int> {
+  var sizes = List.filled(level_count, 0)
+  for key in keys { sizes[level_of(sketch.seed, key)] += 1 }
+  sizes
+}
+
+fn are_distinct_and_true(found: [Survivor], counts: Map<Int, i128>) -> Bool {
+  Set.of(found.map(survivor => survivor.key)).size == found.size
+    and found.all(survivor => counts.get(survivor.key) == survivor.count)
+}
+
+fn expect_right_list(recovery: Recovery, counts: Map<Int, i128>, capacity: Capacity) {
+  match recovery {
+    :complete(found) => expect are_distinct_and_true(found, counts) and found.size == counts.size
+    :partial(found) => {
+      expect are_distinct_and_true(found, counts)
+      expect counts.size > max(found.size, capacity)
+    }
+  }
+}
+
+fn expect_right_tally(answer: Tally, counts: Map<Int, i128>, sketch: Sketch) {
+  sizes = level_sizes(counts.keys(), sketch)
+  readable = sizes.filter(size => size <= sketch.capacity)
+  if readable.size == level_count {
+    expect answer.keys == :exact(counts.size) and answer.advice == (sizes + [1]).max()
+  } else {
+    expect answer.keys is :estimate(range)
+      and max(sketch.capacity, readable.sum()) < range.low <= range.likely <= range.high
+    expect answer.advice > sketch.capacity
+    is_open = sketch.capacity >= 8 and readable.sum() == 0
+    expect answer.keys is :estimate(range) and (range.high == Int.max_value()) == is_open
+    expect (answer.advice == Int.max_value()) == is_open
+  }
+}
+
+// What `net_difference` should give for these differences: none just if the key's level is crowded.
+fn model_net_difference(key: Int, counts: Map<Int, i128>, sketch: Sketch) -> i128? {
+  sizes = level_sizes(counts.keys(), sketch)
+  if sizes[level_of(sketch.seed, key)] > sketch.capacity { return none }
+  counts.get(key) else 0
+}
+
+// What `net_count` should give. That's the same as `model_net_difference`, except that it's also
+// none if every used level is crowded.
+fn model_net_count(key: Int, counts: Map<Int, i128>, sketch: Sketch) -> i128? {
+  sizes = level_sizes(counts.keys(), sketch)
+  if counts.size > 0 and sizes.all(size => size == 0 or size > sketch.capacity) { return none }
+  model_net_difference(key, counts, sketch)
+}
+
+// Old saves
+
+// What the releases before the checksum wrote. It shares no code with `to_bytes`.
+fn old_bytes(sketch: Sketch) -> List<u8> {
+  var kept = sketch.levels.map(level => UncheckedLevel {
+    sums: level.sums.map(sum => i128(sum)),
+    fingerprint: level.fingerprint,
+  })
+
+  while kept.size > 1 and sketch.levels[kept.size - 1].is_empty() { _ = kept.pop() }
+  bytes.encode(Unchecked { seed: sketch.seed, levels: kept })
+}
+
+// The same layout as `Saved`, with no limits on the numbers.
+data Unchecked is Bytes { seed: Seed, levels: List<UncheckedLevel> }
+data UncheckedLevel { sums: List<i128>, fingerprint: i128 }
+
+// What the releases before the checksum wrote for key 7 at count 3, but with its seed's last byte
+// changed from f to d.
+fn old_save_with_damaged_seed() -> List<u8> {
+  var save = old_bytes(sketch_of([(7, 3)]))
+  save[save.size - 1] = 'd'
+  save
+}
+
+// Tests
+
 test "a new sketch is empty, and has nothing to draw" {
   sketch = Sketch.new(seed_from(1))
   expect sketch.is_empty() and sketch.draw() is none and sketch.sample(3) == []
@@ -203,69 +330,6 @@ test "many differences give examples" {
 expect Sketch.new(seed_from(1)).differences(Sketch.new(seed_from(2))) fails :different_seeds
 expect Sketch.new(seed_from(1), 3).differences(Sketch.new(seed_from(1), 4)) == :complete([])
 
-// The plain version keeps every key's net count.
-fn net_counts(updates: [Update]) -> Map<Int, i128> {
-  var counts = Map<Int, i128>()
-  for (key, count) in updates { counts.get_or_insert(key, 0) += count }
-  counts.retain((_, count) => count != 0)
-  counts
-}
-
-fn are_distinct_and_true(found: [Survivor], counts: Map<Int, i128>) -> Bool {
-  Set.of(found.map(survivor => survivor.key)).size == found.size
-    and found.all(survivor => counts.get(survivor.key) == survivor.count)
-}
-
-fn expect_right(recovery: Recovery, counts: Map<Int, i128>, capacity: Capacity) {
-  match recovery {
-    :complete(found) => expect are_distinct_and_true(found, counts) and found.size == counts.size
-    :partial(found) => {
-      expect are_distinct_and_true(found, counts)
-      expect counts.size > max(found.size, capacity)
-    }
-  }
-}
-
-// How many of these keys each level would get, under the sketch's seed.
-fn level_sizes(keys: [Int], sketch: Sketch) -> List<Int> {
-  var sizes = List.filled(level_count, 0)
-  for key in keys { sizes[level_of(sketch.seed, key)] += 1 }
-  sizes
-}
-
-fn expect_right_tally(answer: Tally, counts: Map<Int, i128>, sketch: Sketch) {
-  sizes = level_sizes(counts.keys(), sketch)
-  readable = sizes.filter(size => size <= sketch.capacity)
-  if readable.size == level_count {
-    expect answer.keys == :exact(counts.size) and answer.advice == (sizes + [1]).max()
-  } else {
-    expect answer.keys is :estimate(range)
-      and max(sketch.capacity, readable.sum()) < range.low <= range.likely <= range.high
-    expect answer.advice > sketch.capacity
-    is_open = sketch.capacity >= 8 and readable.sum() == 0
-    expect answer.keys is :estimate(range) and (range.high == Int.max_value()) == is_open
-    expect (answer.advice == Int.max_value()) == is_open
-  }
-}
-
-// What asking two sketches about a key should give: none just if its level is crowded.
-fn expected_difference(key: Int, counts: Map<Int, i128>, sketch: Sketch) -> i128? {
-  sizes = level_sizes(counts.keys(), sketch)
-  if sizes[level_of(sketch.seed, key)] > sketch.capacity { return none }
-  counts.get(key) else 0
-}
-
-// A single sketch also gives none if every used level is crowded.
-fn expected_answer(key: Int, counts: Map<Int, i128>, sketch: Sketch) -> i128? {
-  sizes = level_sizes(counts.keys(), sketch)
-  if counts.size > 0 and sizes.all(size => size == 0 or size > sketch.capacity) { return none }
-  expected_difference(key, counts, sketch)
-}
-
-fn asked(sketch: Sketch, key: Int) -> i128? {
-  sketch.net_count(key) catch Crowded(_) { none }
-}
-
 test "differences agree with a Map" (
   seed: Seed,
   common: List<Update>,
@@ -275,11 +339,11 @@ test "differences agree with a Map" (
   (ours, theirs) = (widened(a), widened(b))
   counts = net_counts(ours + theirs.map(((key, count)) => (key, -count)))
   (first, second) = (sketch_of(common + ours, 3, seed), sketch_of(theirs + common, 3, seed))
-  expect_right(first.differences(second), counts, 3)
+  expect_right_list(first.differences(second), counts, 3)
   expect_right_tally(first.count_differences(second), counts, first)
   for key in Set.of((common + ours + theirs).map(((key, _)) => key)) {
     answer: i128? = first.net_difference(second, key) catch Crowded(_) { none }
-    expect answer == expected_difference(key, counts, first)
+    expect answer == model_net_difference(key, counts, first)
   }
 }
 
@@ -288,7 +352,7 @@ test "answers agree with a Map" (seed: Seed, large: List<Update>, small: List<Sm
   counts = net_counts(updates)
   sketch = sketch_of(updates, each(1, 4), seed)
   expect sketch.is_empty() == counts.is_empty()
-  expect_right(sketch.recover(), counts, sketch.capacity)
+  expect_right_list(sketch.recover(), counts, sketch.capacity)
   expect_right_tally(sketch.count_survivors(), counts, sketch)
 
   sample = sketch.sample(2) catch _ {
@@ -353,7 +417,7 @@ test "old bytes that are cut short, or have one bit changed, give no wrong answe
   encoded[at] ^= each(1, 0x80)
   damaged = Sketch.from_bytes(encoded) catch _ { return }
   expect damaged.recover() is :partial(found) and are_distinct_and_true(found, net_counts(updates))
-  for (key, _) in updates { expect asked(damaged, key) is none | some(-5) }
+  for (key, _) in updates { expect net_count_or_none(damaged, key) is none | some(-5) }
 }
 
 test "a saved sum that's outside the field is refused" {
@@ -373,10 +437,6 @@ test "a saved sum that's outside the field is refused" {
   expect Sketch.from_bytes(encoded) fails Malformed {}
   expect Sketch.from_bytes(envelope.seal(encoded)) fails Malformed {}
 }
-
-// The same layout as `Saved`, with no limits on the numbers.
-data Unchecked is Bytes { seed: Seed, levels: List<UncheckedLevel> }
-data UncheckedLevel { sums: List<i128>, fingerprint: i128 }
 
 test "saved levels of the wrong number or size are refused" {
   sizes: List<Size> = each([], [0], [1], [3], [2, 4], [4, 2], List.filled(level_count + 1, 2))
@@ -442,7 +502,8 @@ test "damage to any one saved total is noticed, and spares the other levels" {
   expect damaged.recover() == :partial(spared)
   expect damaged.sample(4) fails Crowded {}
   for key_at, key in first_keys[..5] {
-    expect asked(damaged, key) == if key_at == at { none } else { asked(sketch, key) }
+    expect net_count_or_none(damaged, key)
+      == if key_at == at { none } else { net_count_or_none(sketch, key) }
   }
 }
 
@@ -483,17 +544,6 @@ test "a save that's only partly written over another is refused" {
   expect Sketch.from_bytes(mixed(second.to_bytes(), first.to_bytes(), 4096)) fails Malformed {}
 }
 
-// What the releases before the checksum wrote. It shares no code with `to_bytes`.
-fn old_bytes(sketch: Sketch) -> List<u8> {
-  var kept = sketch.levels.map(level => UncheckedLevel {
-    sums: level.sums.map(sum => i128(sum)),
-    fingerprint: level.fingerprint,
-  })
-
-  while kept.size > 1 and sketch.levels[kept.size - 1].is_empty() { _ = kept.pop() }
-  bytes.encode(Unchecked { seed: sketch.seed, levels: kept })
-}
-
 fn expect_refused_unless_whole(encoded: [u8], saves: [List<u8>]) {
   if not saves.any(save => save == encoded) { expect Sketch.from_bytes(encoded) fails Malformed {} }
 }
@@ -510,7 +560,7 @@ type Damage =
 // There are only a few, since each may double the size.
 type Damages = List<Damage> where it.size <= 8
 
-fn damaged(save: [u8], another: [u8], damage: Damage) -> List<u8> {
+fn with_damage(save: [u8], another: [u8], damage: Damage) -> List<u8> {
   from = Sim.below(save.size + 1)
   to = from + Sim.below(save.size - from + 1)
   (before, part, after) = (save[..from], save[from..to], save[to..])
@@ -535,8 +585,8 @@ test "a save is refused after any damage" (
   another = sketch_of(common, 3, seed).to_bytes()
   var encoded = copy save
   for damage in damages {
-    expect_refused_unless_whole(damaged(save, another, damage), [save, another])
-    encoded = damaged(encoded, another, damage)
+    expect_refused_unless_whole(with_damage(save, another, damage), [save, another])
+    encoded = with_damage(encoded, another, damage)
     expect_refused_unless_whole(encoded, [save, another])
   }
 }
@@ -696,14 +746,6 @@ test "shrinking to a capacity below 1 panics" {
 
 expect "{CannotGrow { capacity: 64, requested: 65 }}" == "a sketch of capacity 64 can't grow to 65"
 
-fn larger_and_smaller(smaller_seed: [u8]) -> (Sketch, Sketch) {
-  (sketch_of([(1, 1), (2, 5)]), sketch_of([(2, 1), (3, 1)], 4, smaller_seed))
-}
-
-fn complete(counts: [(Int, Int)]) -> Recovery {
-  :complete(counts.map(((key, count)) => Survivor { key, count }))
-}
-
 test "sketches of different capacities are compared, either way round" {
   (larger, smaller) = larger_and_smaller(pinned_seed)
   expect larger.differences(smaller) == complete([(3, -1), (2, 4), (1, 1)])
@@ -757,12 +799,6 @@ test "a larger sketch acts as if it had the smaller capacity" (
 }
 
 expect Sketch.new(pinned_seed).count_survivors() == Tally { keys: :exact(0), advice: 1 }
-
-fn twenty_keys_left_of_many() -> Sketch {
-  var sketch = sketch_of(keys_below(100_000))
-  for key in 20..100_000 { sketch.remove(key) }
-  sketch
-}
 
 test "each key counts once, and the count is exact until a level is crowded" {
   sketch = each(
@@ -906,7 +942,7 @@ test "one key's count agrees with a Map" (
   counts = net_counts(updates)
   sketch = sketch_of(updates, each(1, 4), seed)
   for key in Set.of(updates.map(((key, _)) => key) + [stranger]) {
-    expect asked(sketch, key) == expected_answer(key, counts, sketch)
+    expect net_count_or_none(sketch, key) == model_net_count(key, counts, sketch)
   }
 }
 
@@ -925,18 +961,8 @@ test "an empty level gives 0 as long as a denser or a sparser one gives back a k
   expect sketch.net_count(first_keys[2]) == 0
 }
 
-fn with_many_shared_keys(smaller_seed: [u8]) -> (Sketch, Sketch) {
-  var pair = larger_and_smaller(smaller_seed)
-  for key in 1000..10_000 {
-    pair.0.add(key)
-    pair.1.add(key)
-  }
-
-  pair
-}
-
 test "one key's difference is given either way round, however much is shared" {
-  (larger, smaller) = with_many_shared_keys(pinned_seed)
+  (larger, smaller) = sharing_many_keys(larger_and_smaller(pinned_seed))
   before = (larger.to_bytes(), smaller.to_bytes())
   keys = [1, 2, 3, 4, 1000]
   expect keys.map(key => larger.net_difference(smaller, key)) == [1, 4, -1, 0, 0]
@@ -948,7 +974,7 @@ test "one key's difference is given either way round, however much is shared" {
 }
 
 test "asking about one key is refused for another seed, either way round" {
-  (larger, smaller) = with_many_shared_keys(other_seed)
+  (larger, smaller) = sharing_many_keys(larger_and_smaller(other_seed))
   expect larger.net_difference(smaller, 1) fails Mismatch.different_seeds
   expect smaller.net_difference(larger, 1) fails Mismatch.different_seeds
 }
@@ -962,12 +988,6 @@ test "one key's difference is worked out at the smaller capacity" {
   expect ours.net_difference(smallest, 0) fails Crowded {}
   expect smallest.net_difference(ours, 0) fails Crowded {}
   expect ours.net_difference(smallest, 2) == 1
-}
-
-// Makes up each of these differences in the sketch that was behind.
-fn repaired(take theirs: Sketch, differences: [Survivor]) -> Sketch {
-  for difference in differences { theirs.add(difference.key, Int(difference.count)) }
-  theirs
 }
 
 fn estimated(low: Int, likely: Int, high: Int, advice: Int) -> Tally {
@@ -998,8 +1018,6 @@ test "once every listed survivor is removed, the estimate has no upper end from 
   expect drained.count_survivors() == estimated(110, 288, Int.max_value(), Int.max_value())
   expect without_listed(sketch.shrunk(7)).count_survivors() == estimated(91, 256, 543, 311)
 }
-
-type KeyTotal = Size where it <= 400
 
 // The keys that are left were chosen by the sketch's own answer, so no stated chance covers them.
 test "after a full repair, neither the range nor the advice falls short of what's left" (
@@ -1037,14 +1055,6 @@ test "each repaired key differs by 0, though no key is listed any more" {
   expect ours.net_difference(theirs, 0) fails Crowded {}
   theirs.add(179)
   expect ours.net_difference(theirs, 179) == -1
-}
-
-// What the releases before the checksum wrote for key 7 at count 3, but with its seed's last byte
-// changed from f to d.
-fn old_save_with_damaged_seed() -> List<u8> {
-  var save = old_bytes(sketch_of([(7, 3)]))
-  save[save.size - 1] = 'd'
-  save
 }
 
 test "an old save with a damaged seed is crowded by itself, and isn't compared with the original" {
@@ -1154,7 +1164,7 @@ test "if a checksum is required, nothing but a whole new save is read" (
   (save, old_save) = (sketch.to_bytes(), old_bytes(sketch))
   (first, another) = each((old_save, save), (save, old_save))
   var versions: List<List<u8>> = [first]
-  for at, damage in damages { versions.push(damaged(versions[at], another, damage)) }
+  for at, damage in damages { versions.push(with_damage(versions[at], another, damage)) }
   for encoded in versions {
     if encoded != save {
       expect read_checksummed(encoded, limit) fails Malformed {}
