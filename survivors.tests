@@ -236,31 +236,37 @@ test "merging joins streams, and subtracting parts them" (
   expect sketch == sketch_of(b, 3, seed)
 }
 
-test "a seed that differs in any byte is refused, and nothing changes" {
-  var seed = [u8(0); seed_size]
-  before = sketch_of(keys_below(5), 16, seed)
-  seed[each(0..seed_size)] = 1
-  other = sketch_of(keys_below(5), 16, seed)
-
-  var sketch = copy before
-  expect sketch.merge(other) fails :different_seeds
-  expect sketch.subtract(other) fails :different_seeds
-  expect sketch == before
+fn expect_refused_for_their_seeds(pair: (Sketch, Sketch)) {
+  for (before, other) in [pair, (pair.1, pair.0)] {
+    var sketch = copy before
+    expect sketch.merge(other) fails :different_seeds
+    expect sketch.subtract(other) fails :different_seeds
+    expect sketch.differences(other) fails :different_seeds
+    expect sketch.count_differences(other) fails :different_seeds
+    expect sketch.net_difference(other, 1) fails Mismatch.different_seeds
+    expect sketch == before
+  }
 }
 
-test "a smaller capacity is refused, even in an empty sketch" {
-  var sketch = Sketch.new(seed_from(1), 4)
-  other = Sketch.new(seed_from(1), 3)
-  expect sketch.merge(other) fails :different_capacities
-  expect sketch.subtract(other) fails :different_capacities
-}
+test "another seed is refused either way round, whatever the capacities, and nothing changes" {
+  // These seeds differ in just one byte.
+  zeros = [u8(0); seed_size]
+  for at in 0..seed_size {
+    var changed = copy zeros
+    changed[at] = 1
+    expect_refused_for_their_seeds(
+      (sketch_of(keys_below(5), seed: zeros), sketch_of(keys_below(5), seed: changed))
+    )
+  }
 
-test "if the capacities differ too, the refusal names the seeds" {
-  var sketch = Sketch.new(seed_from(1), 3)
-  other = Sketch.new(seed_from(2), each(2, 4))
-  expect sketch.merge(other) fails :different_seeds
-  expect sketch.subtract(other) fails :different_seeds
-  expect sketch.differences(other) fails :different_seeds
+  for (ours, theirs) in [(16, 16), (3, 2), (3, 4)] {
+    expect_refused_for_their_seeds(
+      (Sketch.new(seed_from(1), ours), Sketch.new(seed_from(2), theirs))
+    )
+  }
+
+  expect_refused_for_their_seeds(larger_and_smaller(other_seed))
+  expect_refused_for_their_seeds(sharing_many_keys(larger_and_smaller(other_seed)))
 }
 
 expect "{Mismatch.different_seeds}" == "the sketches were built from different seeds"
@@ -327,7 +333,6 @@ test "many differences give examples" {
   expect examples.all(example => 2000 <= example.key < 3000 and example.count == 1)
 }
 
-expect Sketch.new(seed_from(1)).differences(Sketch.new(seed_from(2))) fails :different_seeds
 expect Sketch.new(seed_from(1), 3).differences(Sketch.new(seed_from(1), 4)) == :complete([])
 
 test "differences agree with a Map" (
@@ -754,29 +759,25 @@ test "sketches of different capacities are compared, either way round" {
   expect smaller.count_differences(larger).keys == :exact(3)
 }
 
-test "a sketch merges and subtracts a larger one, but not a smaller" {
-  (larger, smaller) = larger_and_smaller(pinned_seed)
+test "a smaller capacity is refused, even in an empty sketch, and nothing changes" {
+  (larger, smaller) = each(
+    larger_and_smaller(pinned_seed),
+    (Sketch.new(seed_from(1), 4), Sketch.new(seed_from(1), 3)),
+  )
+
   var sketch = copy larger
   expect sketch.merge(smaller) fails :different_capacities
   expect sketch.subtract(smaller) fails :different_capacities
   expect sketch == larger
+}
 
-  sketch = copy smaller
+test "a sketch merges and subtracts a larger one" {
+  (larger, smaller) = larger_and_smaller(pinned_seed)
+  var sketch = copy smaller
   sketch.merge(larger)
   expect sketch.capacity == 4 and sketch.recover() == complete([(3, 1), (2, 6), (1, 1)])
   sketch.subtract(larger)
   expect sketch == smaller
-}
-
-test "another seed is refused, whichever sketch is larger" {
-  (larger, smaller) = larger_and_smaller(other_seed)
-  (before, other) = each((larger, smaller), (smaller, larger))
-  var sketch = copy before
-  expect sketch.merge(other) fails :different_seeds
-  expect sketch.subtract(other) fails :different_seeds
-  expect sketch.differences(other) fails :different_seeds
-  expect sketch.count_differences(other) fails :different_seeds
-  expect sketch == before
 }
 
 test "a larger sketch acts as if it had the smaller capacity" (
@@ -946,12 +947,6 @@ test "one key's count agrees with a Map" (
   }
 }
 
-test "an old save with a damaged seed doesn't say that a survivor is gone" {
-  var encoded = old_bytes(sketch_of([(7, 3)], 1))
-  encoded[encoded.size - each(1..=seed_size)] ^= 1
-  expect Sketch.from_bytes(encoded).net_count(7) fails Crowded {}
-}
-
 test "an empty level gives 0 as long as a denser or a sparser one gives back a key" {
   var sketch = sketch_of([(0, 1), (1, 1)], 1)
   expect sketch.recover() == :partial([])
@@ -971,12 +966,6 @@ test "one key's difference is given either way round, however much is shared" {
 
   received = Sketch.from_bytes(each(smaller.to_bytes(), old_bytes(smaller)))
   expect larger.net_difference(received, 2) == 4
-}
-
-test "asking about one key is refused for another seed, either way round" {
-  (larger, smaller) = sharing_many_keys(larger_and_smaller(other_seed))
-  expect larger.net_difference(smaller, 1) fails Mismatch.different_seeds
-  expect smaller.net_difference(larger, 1) fails Mismatch.different_seeds
 }
 
 // Keys 0 and 1 share level 0, and key 2 is in level 1.
@@ -1057,8 +1046,14 @@ test "each repaired key differs by 0, though no key is listed any more" {
   expect ours.net_difference(theirs, 179) == -1
 }
 
+// Each byte of the seed is damaged in turn. Flipping 2 in the last one changes it from f to d.
 test "an old save with a damaged seed is crowded by itself, and isn't compared with the original" {
-  (damaged, intact) = (Sketch.from_bytes(old_save_with_damaged_seed()), sketch_of([(7, 3)]))
+  (capacity, flipped) = each((1, u8(1)), (16, u8(2)))
+  intact = sketch_of([(7, 3)], capacity)
+  var save = old_bytes(intact)
+  save[save.size - each(1..=seed_size)] ^= flipped
+
+  damaged = Sketch.from_bytes(save)
   expect damaged.net_count(7) fails Crowded {}
   expect damaged.differences(intact) fails :different_seeds
   expect damaged.net_difference(intact, 7) fails Mismatch.different_seeds
