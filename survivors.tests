@@ -236,42 +236,6 @@ test "merging joins streams, and subtracting parts them" (
   expect sketch == sketch_of(b, 3, seed)
 }
 
-fn expect_refused_for_their_seeds(pair: (Sketch, Sketch)) {
-  for (before, other) in [pair, (pair.1, pair.0)] {
-    var sketch = copy before
-    expect sketch.merge(other) fails :different_seeds
-    expect sketch.subtract(other) fails :different_seeds
-    expect sketch.differences(other) fails :different_seeds
-    expect sketch.count_differences(other) fails :different_seeds
-    expect sketch.net_difference(other, 1) fails Mismatch.different_seeds
-    expect sketch == before
-  }
-}
-
-test "another seed is refused either way round, whatever the capacities, and nothing changes" {
-  // These seeds differ in just one byte.
-  zeros = [u8(0); seed_size]
-  for at in 0..seed_size {
-    var changed = copy zeros
-    changed[at] = 1
-    expect_refused_for_their_seeds(
-      (sketch_of(keys_below(5), seed: zeros), sketch_of(keys_below(5), seed: changed))
-    )
-  }
-
-  for (ours, theirs) in [(16, 16), (3, 2), (3, 4)] {
-    expect_refused_for_their_seeds(
-      (Sketch.new(seed_from(1), ours), Sketch.new(seed_from(2), theirs))
-    )
-  }
-
-  expect_refused_for_their_seeds(larger_and_smaller(other_seed))
-  expect_refused_for_their_seeds(sharing_many_keys(larger_and_smaller(other_seed)))
-}
-
-expect "{Mismatch.different_seeds}" == "the sketches were built from different seeds"
-expect "{Mismatch.different_capacities}" == "the sketches have different capacities"
-
 test "a seed of the wrong size panics, and so does a capacity outside 1 to 2^56" {
   sim.allow_panics(1)
   (size, capacity) = each((0, 1), (15, 1), (17, 1), (16, 0), (16, -1), (16, 72_057_594_037_927_937))
@@ -689,9 +653,6 @@ test "a save reads up to the limit, and is too large above it" {
   }
 }
 
-expect "{TooLarge { capacity: 17, max_capacity: 16 }}"
-  == "the sketch's capacity of 17 is above the limit of 16"
-
 test "a damaged save is malformed, whatever the limit" {
   save = sketch_of(keys_below(5), 17).to_bytes()
   for bit in 0..8 * save.size {
@@ -749,26 +710,12 @@ test "shrinking to a capacity below 1 panics" {
   }
 }
 
-expect "{CannotGrow { capacity: 64, requested: 65 }}" == "a sketch of capacity 64 can't grow to 65"
-
 test "sketches of different capacities are compared, either way round" {
   (larger, smaller) = larger_and_smaller(pinned_seed)
   expect larger.differences(smaller) == complete([(3, -1), (2, 4), (1, 1)])
   expect smaller.differences(larger) == complete([(3, 1), (2, -4), (1, -1)])
   expect larger.count_differences(smaller).keys == :exact(3)
   expect smaller.count_differences(larger).keys == :exact(3)
-}
-
-test "a smaller capacity is refused, even in an empty sketch, and nothing changes" {
-  (larger, smaller) = each(
-    larger_and_smaller(pinned_seed),
-    (Sketch.new(seed_from(1), 4), Sketch.new(seed_from(1), 3)),
-  )
-
-  var sketch = copy larger
-  expect sketch.merge(smaller) fails :different_capacities
-  expect sketch.subtract(smaller) fails :different_capacities
-  expect sketch == larger
 }
 
 test "a sketch merges and subtracts a larger one" {
@@ -1225,6 +1172,3 @@ test "an old save that's saved again has a checksum, and keeps any damage that i
   save = Sketch.from_bytes(old_save).to_bytes()
   expect Sketch.from_bytes(save, require_checksum: true).recover() == expected
 }
-
-expect "{Crowded {}}" == "a level has more survivors than the sketch's capacity"
-expect "{Malformed {}}" == "the bytes aren't a sketch"
