@@ -125,7 +125,7 @@ pub fn asking_uses_the_smaller_capacity(ours: Sketch, theirs: Sketch, key: Int) 
 
 // Comparing loses nothing: it gives every example that a sketch of just the extra updates would.
 pub fn differences_recover_what_was_merged(theirs: Sketch, extra: Sketch) -> Bool {
-  proved require theirs.matches(extra)
+  proved require theirs.has_same_seed_and_capacity(extra)
   claim succeeds and result
 
   var ours = copy theirs
@@ -284,7 +284,7 @@ fn after_updates(start: Sketch, updates: [Update]) -> Sketch {
 }
 
 spec fn has_absorbed(sketch: Sketch, start: Sketch, updates: [Update]) -> Bool {
-  sketch.matches(start) and every at in 0..level_count {
+  sketch.has_same_seed_and_capacity(start) and every at in 0..level_count {
     every slot in fingerprint_slot..2 * start.capacity {
       sketch.total(at, slot)
         == field.residue(start.total(at, slot) + effect(start, updates, at, slot))

@@ -6,6 +6,8 @@
 //
 // Each level's answer is checked against a fingerprint. The chance that a query gives a wrong
 // answer is at most 2^-58, if the seed is random and the updates don't depend on it.
+//
+// This file makes a sketch. The rest of its calls are in sketch/, with a file for each subject.
 
 pub module
 
@@ -14,7 +16,7 @@ must not panic
 must terminate
 
 part sketch/errors, sketch/updates, sketch/listing, sketch/counting, sketch/one_key, sketch/saves
-part proofs/survivors
+part sketch/definitions, proofs/survivors
 
 import bytes { Bytes }
 import ./algebra/field
@@ -74,101 +76,4 @@ internal fn level_of(seed: Seed, key: Int) -> Int {
   claim result == 63 or hashes.rank(seed, key) >= 1 << (63 - result)
 
   (hashes.rank(seed, key) | 1).leading_zeros()
-}
-
-// The claims are written in terms of these definitions.
-
-internal spec fn Sketch.matches(self, other: Sketch) -> Bool {
-  @seed == other.seed and @capacity == other.capacity
-}
-
-internal spec fn Sketch.can_absorb(self, other: Sketch) -> Bool {
-  @seed == other.seed and @capacity <= other.capacity
-}
-
-// Whether the other sketch has all of this one's totals, and perhaps more.
-internal spec fn Sketch.is_part_of(self, other: Sketch) -> Bool {
-  @can_absorb(other) and every at in 0..level_count {
-    every slot in fingerprint_slot..2 * @capacity { @total(at, slot) == other.total(at, slot) }
-  }
-}
-
-// Whether a level's totals are the same in both sketches, as far as both keep them.
-spec fn Sketch.has_same_level(self, other: Sketch, at: Int) -> Bool {
-  require 0 <= at < level_count
-
-  every slot in fingerprint_slot..2 * min(@capacity, other.capacity) {
-    @total(at, slot) == other.total(at, slot)
-  }
-}
-
-internal spec fn Sketch.total(self, at: Int, slot: Int) -> Int {
-  require 0 <= at < level_count
-
-  @levels[at].total(slot)
-}
-
-// Whether a tally is exact just when a recovery is complete, and is consistent with what it found.
-// From a capacity of 8 up, it sets no upper end unless some key was found.
-spec fn answers(answer: Tally, recovery: Recovery, capacity: Int) -> Bool {
-  match answer.keys {
-    :exact(count) =>
-      recovery is :complete(all) and count == all.size and 1 <= answer.advice <= capacity
-    :estimate(range) => recovery is :partial(examples)
-      and max(capacity, examples.size) < range.low <= range.likely <= range.high
-      and answer.advice > capacity
-      and if capacity >= 8 and examples.is_empty() {
-        range.high == Int.max_value() and answer.advice == Int.max_value()
-      }
-  }
-}
-
-// Whether a key is listed with just this count, or isn't listed and the count is 0.
-spec fn agrees_on_key(recovery: Recovery, key: Int, count: i128) -> Bool {
-  (count == 0 or recovery.survivors().has(Survivor { key, count }))
-    and every survivor in recovery.survivors() { survivor.key != key or survivor.count == count }
-}
-
-// Whether a recovery shows what a key's count is, by listing either that key or every survivor.
-spec fn settles_key(recovery: Recovery, key: Int) -> Bool {
-  recovery is :complete(_) or any survivor in recovery.survivors() { survivor.key == key }
-}
-
-// What adding a key once adds to a slot of a level.
-internal spec fn Sketch.share(self, key: Int, at: Int, slot: Int) -> Int {
-  if level_of(@seed, key) == at { levels.coefficient(@seed, key, slot) } else { 0 }
-}
-
-// Whether a survivor is in the list that its level gave back, and that its fingerprint vouches for.
-spec fn Sketch.is_checked(self, survivor: Survivor) -> Bool {
-  at = level_of(@seed, survivor.key)
-  @recover_level(at) is some(list) and list.has(survivor) and @levels[at].vouches_for(list, @seed)
-}
-
-// What the levels from this one up give back, sparsest first, leaving out those that are crowded.
-spec fn Sketch.found_from(self, at: Int) -> [Survivor] {
-  require 0 <= at <= level_count
-  decreases level_count - at
-
-  if at == level_count { return [] }
-  @found_from(at + 1) + (@recover_level(at) else [])
-}
-
-// Whether those of the survivors that belong in a level add up to its whole fingerprint.
-internal spec fn Sketch.is_explained_by(self, survivors: [Survivor], at: Int) -> Bool {
-  require 0 <= at < level_count
-
-  @levels[at].vouches_for(@in_level(survivors, at), @seed)
-}
-
-// Whether they add up to this sketch's fingerprint for the level, less the other's.
-spec fn Sketch.differs_by(self, other: Sketch, survivors: [Survivor], at: Int) -> Bool {
-  require 0 <= at < level_count
-
-  field.residue(levels.exact_fingerprint(@in_level(survivors, at), @seed))
-    == field.residue(@total(at, fingerprint_slot) - other.total(at, fingerprint_slot))
-}
-
-spec fn Sketch.in_level(self, survivors: [Survivor], at: Int) -> [Survivor] {
-  survivors.filter(survivor => level_of(@seed, survivor.key) == at)
 }

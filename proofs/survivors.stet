@@ -1,4 +1,4 @@
-// The lemmas that the claims in survivors.stet and proved.stet rest on.
+// The lemmas that the claims in sketch/ and proved.stet rest on.
 
 part of survivors
 
@@ -71,7 +71,7 @@ proof fn sizes_add_up(sketch: Sketch, sizes: [Size?], from: Int) {
 }
 
 internal proof fn totals_decide_equality(a: Sketch, b: Sketch) {
-  require a.matches(b)
+  require a.has_same_seed_and_capacity(b)
   require every at in 0..level_count {
     every slot in fingerprint_slot..2 * a.capacity { a.total(at, slot) == b.total(at, slot) }
   }

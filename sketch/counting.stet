@@ -9,7 +9,7 @@ part of survivors
 // If `recover` would give `:partial([])` at a capacity of 8 or more, the estimate has no upper end.
 // Removing only some of the keys that it lists makes the estimate too low, so count first.
 pub fn Sketch.count_survivors(self) -> Tally {
-  claim answers(result, @recover(), @capacity)
+  claim tally_agrees_with(result, @recover(), @capacity)
 
   // Exact advice is the most keys that any level gave back, or 1.
   claim if result.keys is :exact(_) {
@@ -29,7 +29,7 @@ pub fn Sketch.count_differences(self, other: Sketch) -> Tally fails Mismatch {
   claim fails == (@seed != other.seed)
   claim (fails :different_seeds) == (@seed != other.seed)
   claim if succeeds {
-    answers(result, @differences(other), min(@capacity, other.capacity))
+    tally_agrees_with(result, @differences(other), min(@capacity, other.capacity))
   }
 
   @minus(other).count_survivors()

@@ -131,7 +131,7 @@ pub fn Sketch.differences(self, other: Sketch) -> Recovery fails Mismatch {
   }
 
   difference = @minus(other)
-  prove if difference.is_empty() and @matches(other) { self == other } by {
+  prove if difference.is_empty() and @has_same_seed_and_capacity(other) { self == other } by {
     totals_decide_equality(self, other)
   }
 

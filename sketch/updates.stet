@@ -4,7 +4,7 @@ part of survivors
 
 // Adds to a key's net count. The count may be negative.
 pub fn Sketch.add(edit self, key: Int, count: Int = 1) {
-  claim @matches(old self)
+  claim @has_same_seed_and_capacity(old self)
   claim every at in 0..level_count {
     every slot in fingerprint_slot..2 * @capacity {
       @total(at, slot) == field.residue((old self).total(at, slot) + count * @share(key, at, slot))
@@ -16,7 +16,7 @@ pub fn Sketch.add(edit self, key: Int, count: Int = 1) {
 
 // Subtracts from a key's net count, which may go below 0.
 pub fn Sketch.remove(edit self, key: Int, count: Int = 1) {
-  claim @matches(old self)
+  claim @has_same_seed_and_capacity(old self)
   claim every at in 0..level_count {
     every slot in fingerprint_slot..2 * @capacity {
       @total(at, slot) == field.residue((old self).total(at, slot) - count * @share(key, at, slot))
@@ -31,7 +31,7 @@ pub fn Sketch.remove(edit self, key: Int, count: Int = 1) {
 pub fn Sketch.merge(edit self, other: Sketch) fails Mismatch {
   claim fails == (@seed != other.seed or other.capacity < @capacity)
   claim (fails :different_seeds) == (@seed != other.seed)
-  claim if fails { identical(self, old self) } else { @matches(old self) }
+  claim if fails { identical(self, old self) } else { @has_same_seed_and_capacity(old self) }
   claim fails or every at in 0..level_count {
     every slot in fingerprint_slot..2 * @capacity {
       @total(at, slot) == field.residue((old self).total(at, slot) + other.total(at, slot))
@@ -47,7 +47,7 @@ pub fn Sketch.merge(edit self, other: Sketch) fails Mismatch {
 pub fn Sketch.subtract(edit self, other: Sketch) fails Mismatch {
   claim fails == (@seed != other.seed or other.capacity < @capacity)
   claim (fails :different_seeds) == (@seed != other.seed)
-  claim if fails { identical(self, old self) } else { @matches(old self) }
+  claim if fails { identical(self, old self) } else { @has_same_seed_and_capacity(old self) }
   claim fails or every at in 0..level_count {
     every slot in fingerprint_slot..2 * @capacity {
       @total(at, slot) == field.residue((old self).total(at, slot) - other.total(at, slot))
