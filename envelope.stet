@@ -1,12 +1,8 @@
 // Wraps a save so that damage to it is noticed. An envelope is a mark, a checksum of the contents,
-// and then the contents in disguise.
-//
-// Earlier releases wrote the bare contents, which still have to be read, and can't be checked. So
-// what's left of a damaged envelope mustn't look like them, even when it's mixed with an old save.
+// and then the contents in disguise. sketch/saves.stet says why it has the mark and the disguise.
 
 import ./hashes { seed_size }
 
-// The bytes format reserves this byte, so no old save starts with it.
 const mark: u8 = 0xff
 const header_size = 9
 
@@ -30,8 +26,7 @@ pub fn is_marked(encoded: [u8]) -> Bool { encoded.first() == mark }
 
 fn header_for(contents: [u8]) -> List<u8> { concat([[mark], hashes.checksum(contents).le_bytes()]) }
 
-// Inverts the bytes, so that their levels don't fit into an old save. The seed at the end is left
-// alone, since any bytes would pass for an old save's seed, and these keep it as it was.
+// Inverts all of the bytes but the seed, which is at the end.
 fn toggle_disguise(contents: [u8]) -> List<u8> {
   List.filled_by(contents.size, at => {
     if at < contents.size - seed_size { ~contents[at] } else { contents[at] }

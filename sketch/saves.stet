@@ -1,4 +1,14 @@
-// Writes a sketch as bytes, and reads it back.
+// Writes a sketch as bytes, and reads it back. There are two kinds of save.
+//
+// An old save, from the releases before the checksum, is just a `Saved` in the bytes format. It
+// still has to be read, though nothing but its shape can be checked.
+//
+// A new save is those same bytes in an envelope, which has a checksum. A damaged one would escape
+// that check if it passed for an old save, even one that it was being written over. So:
+// - The envelope starts with a mark that the bytes format reserves, and no old save starts with.
+// - It inverts the levels, so that a stretch of them doesn't fit into an old save.
+// - It leaves the seed at the end alone. Any bytes would pass for an old save's seed, and these
+//   keep it as it was.
 
 part of survivors
 
@@ -14,23 +24,23 @@ pub fn Sketch.to_bytes(self) -> List<u8> {
   envelope.seal(@bare_bytes())
 }
 
-// What goes in the envelope, which is all that earlier releases wrote.
+// Returns what goes in the envelope.
 internal fn Sketch.bare_bytes(self) -> List<u8> {
   last_used = @levels.find_last_where(level => not level.is_empty()) else 0
   bytes.encode(Saved { seed: @seed, levels: @levels[..last_used + 1] })
 }
 
 // Reads what `to_bytes` wrote, and refuses it if it has been damaged. It also reads the saves of
-// earlier releases, which have no checksum, so that only their layout can be checked. Once you have
-// none of those left, pass `require_checksum: true`, and they're all refused.
+// earlier releases, which have no checksum, unless you pass `require_checksum: true`.
 pub fn Sketch.from_bytes(encoded: [u8], require_checksum: Bool = false) -> Sketch fails Malformed {
   claim if succeeds and require_checksum { envelope.open(encoded) is not none }
 
   // Bytes that start like a new save are never read without their checksum.
   claim if succeeds and envelope.is_marked(encoded) { envelope.open(encoded) is not none }
 
-  (saved, capacity) = read_saved(encoded, require_checksum)
-  restore(saved, capacity)
+  saved = decode_new_or_old(encoded, require_checksum) else fail Malformed {}
+  capacity = saved.checked_capacity()
+  saved.into_sketch(capacity)
 }
 
 // Like `from_bytes`, but refuses a capacity above the limit before it builds the sketch, which can
@@ -43,23 +53,14 @@ pub fn Sketch.from_bytes_up_to(
   claim if succeeds { result.capacity <= max_capacity }
   claim if require_checksum and envelope.open(encoded) is none { fails Malformed }
 
-  (saved, capacity) = read_saved(encoded, require_checksum)
+  saved = decode_new_or_old(encoded, require_checksum) else fail Malformed {}
+  capacity = saved.checked_capacity()
   if capacity > max_capacity { fail TooLarge { capacity, max_capacity } }
-  restore(saved, capacity)
+  saved.into_sketch(capacity)
 }
 
-// Returns what was saved and its capacity, if they make a sketch. This takes memory in proportion
-// to the bytes.
-fn read_saved(encoded: [u8], require_checksum: Bool) -> (Saved, Capacity) fails Malformed {
-  saved = decode(encoded, require_checksum) else fail Malformed {}
-  if not (1 <= saved.levels.size <= level_count) { fail Malformed {} }
-  capacity = Capacity.of(saved.levels[0].sums.size / 2) else fail Malformed {}
-  if saved.levels.any(level => level.sums.size != 2 * capacity) { fail Malformed {} }
-  (saved, capacity)
-}
-
-// An old save is just the contents, with no envelope.
-fn decode(encoded: [u8], require_checksum: Bool) -> Saved? {
+// This takes memory in proportion to the bytes.
+fn decode_new_or_old(encoded: [u8], require_checksum: Bool) -> Saved? {
   if require_checksum or envelope.is_marked(encoded) {
     bytes.try_decode<Saved>(try envelope.open(encoded))
   } else {
@@ -67,11 +68,19 @@ fn decode(encoded: [u8], require_checksum: Bool) -> Saved? {
   }
 }
 
-// Puts back the empty levels that were left out.
-fn restore(take saved: Saved, capacity: Capacity) -> Sketch {
-  proved require saved.levels.size <= level_count
-  proved require every level in saved.levels { level.sums.size == 2 * capacity }
+// Fails unless the number of levels and all of their sizes fit a sketch of some capacity.
+fn Saved.checked_capacity(self) -> Capacity fails Malformed {
+  if not (1 <= @levels.size <= level_count) { fail Malformed {} }
+  capacity = Capacity.of(@levels[0].sums.size / 2) else fail Malformed {}
+  if @levels.any(level => level.sums.size != 2 * capacity) { fail Malformed {} }
+  capacity
+}
 
-  saved.levels.grow_to(level_count, Level.new(capacity))
-  Sketch { seed: saved.seed, capacity, levels: saved.levels }
+// Puts back the empty levels that were left out.
+fn Saved.into_sketch(take self, capacity: Capacity) -> Sketch {
+  proved require @levels.size <= level_count
+  proved require every level in @levels { level.sums.size == 2 * capacity }
+
+  @levels.grow_to(level_count, Level.new(capacity))
+  Sketch { seed: @seed, capacity, levels: @levels }
 }
