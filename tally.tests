@@ -87,3 +87,16 @@ test "any levels give an estimate that's in order" (some_sizes: List<Size?>, cap
   expect tally.keys is :estimate(range) and capacity < range.low <= range.likely <= range.high
   expect tally.advice > capacity
 }
+
+// Without the bound that the empty levels give, `likely` would be 129 * 2^5, or 4,128.
+test "empty levels still hold down the likely number of an estimate with no upper end" {
+  drained = List<Size?>.filled_by(64, at => if at < 6 { none } else { some(0) })
+  expect Tally.of_levels(drained, 128).keys
+    == :estimate(Estimate { low: 3299, likely: 3299, high: Int.max_value() })
+}
+
+test "a high end that only stops at the largest Int still gets advice that's worked out from it" {
+  tally = Tally.of_levels(List<Size?>.filled(64, none), 7)
+  expect tally.keys is :estimate(range) and range.high == Int.max_value()
+  expect tally.advice == 4_611_686_023_687_626_752
+}
