@@ -81,7 +81,7 @@ A count of 0 doesn't say whether a key was never added or has canceled out.
 Keep one large sketch on each server, send a small one, and learn from it how large a one to send next. This is demo/exchange.stet, which `stet run demo/exchange.stet` runs.
 
 ```stet
-import sketches/survivors { Sketch }
+import sketches/survivors { Sketch, no_upper_end }
 
 // The other server's side of a round.
 fn reply(theirs: Sketch, capacity: Int) -> List<u8> {
@@ -95,7 +95,7 @@ fn exchange(ours: Sketch, theirs: Sketch) {
   tally = ours.count_differences(small)
   Console.print(match tally.keys {
     :exact(count) => "Exactly {count} keys differ."
-    :estimate(range) if range.high == Int.max_value() => "At least {range.low} keys differ."
+    :estimate(range) if range.high == no_upper_end => "At least {range.low} keys differ."
     :estimate(range) => "About {range.likely} keys differ ({range.low} to {range.high})."
   })
 
@@ -125,7 +125,7 @@ fn main() {
 
 Counting never fails for crowding, and each key counts once, whatever its net count. The count is exact just when `recover` or `differences` would be complete, and then the advice is the smallest capacity that would list those keys, or 1 if there are none. Otherwise it's an `Estimate`, with `low <= likely <= high`, and `low` and the advice are both above the capacity that it was worked out at. The advice is for this seed.
 
-**If `high` and the advice are `Int.max_value()`, the estimate has no upper end.** At least about `low` keys are left, but the sketch can't tell how many more, and `likely` may be far too low. You get that answer whenever the list would be `:partial([])` at a capacity of 8 or more, for survivors as well as differences. It usually means that you've repaired every key that was listed, since those were the sample that an estimate rests on. Otherwise it's as rare as a failed draw, or comes from a damaged old save. That advice isn't a capacity to build: go by a count from before the repair, send the whole sketch that you kept, or count with a new seed.
+**If `high` and the advice are `no_upper_end`, which is the largest Int, the estimate has no upper end.** At least about `low` keys are left, but the sketch can't tell how many more, and `likely` may be far too low. You get that answer whenever the list would be `:partial([])` at a capacity of 8 or more, for survivors as well as differences. It usually means that you've repaired every key that was listed, since those were the sample that an estimate rests on. Otherwise it's as rare as a failed draw, or comes from a damaged old save. That advice isn't a capacity to build: go by a count from before the repair, send the whole sketch that you kept, or count with a new seed.
 
 **Count before you repair, or use a new seed.** Repairing only some of the listed keys still makes the estimate too low, and nothing warns of it. The same goes for repairing them all at a capacity below 8, or if more keys come to differ afterward. A new seed means replaying both streams into new sketches.
 

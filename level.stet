@@ -11,6 +11,9 @@ pub data Survivor { key: Int, count: i128 }
 // How many survivors a level can give back.
 pub type Capacity = Size where it >= 1
 
+// A sketch has a level for each bit of a key's rank.
+pub const level_count = 64
+
 pub data Level {
   // The sums of count * key^n, two for each survivor that can be recovered.
   sums: List<Element>,

@@ -4,10 +4,8 @@
 import ./algebra/field
 import ./envelope
 import ./hashes { Seed }
-import ./level { fingerprint_slot }
-import ./survivors {
-  Capacity, Crowded, Malformed, Recovery, Sketch, Survivor, TooLarge, level_count, level_of,
-}
+import ./level { fingerprint_slot, level_count }
+import ./survivors { Capacity, Crowded, Malformed, Recovery, Sketch, Survivor, TooLarge, level_of }
 
 pub data Update { key: Int, count: Int }
 

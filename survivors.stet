@@ -22,7 +22,7 @@ import bytes { Bytes }
 import ./algebra/field
 import ./envelope
 import ./hashes { Seed }
-import ./level as levels { Level, are_ranked_survivors, fingerprint_slot }
+import ./level as levels { Level, are_ranked_survivors, fingerprint_slot, level_count }
 import ./tally
 
 pub type Survivor = levels.Survivor
@@ -34,7 +34,8 @@ pub type Estimate = tally.Estimate
 pub const seed_size = hashes.seed_size
 pub const default_capacity = 16
 
-internal const level_count = 64
+// The largest Int, which is the `high` and the advice of an estimate that has no upper end.
+pub const no_upper_end: Int = tally.no_upper_end
 
 pub type Sketch { seed: Seed, pub readonly capacity: Capacity, levels: List<Level> }
   claim @levels.size == level_count

@@ -3,21 +3,22 @@
 
 must not panic
 
-import ./level { Capacity }
+import ./level { Capacity, level_count }
 
 pub data Tally {
   keys: KeyCount,
   // A capacity that would list all of the keys, with this seed. With an exact count it's the
-  // smallest, and with an estimate it falls short for at most 1 seed in 100. It's the largest Int
-  // if the estimate has no upper end.
+  // smallest, and with an estimate it falls short for at most 1 seed in 100.
   advice: Int,
 }
 
 pub type KeyCount = exact(Int) | estimate(Estimate)
 
-// The true number is from `low` to `high`, for at least 99 seeds in 100. If there's no upper end,
-// `high` is the largest Int.
+// The true number is from `low` to `high`, for at least 99 seeds in 100.
 pub data Estimate { low: Int, likely: Int, high: Int }
+
+// An estimate's `high` and its advice are both this if nothing bounds the keys from above.
+pub const no_upper_end = Int.max_value()
 
 // Each bound on an estimate is wrong with a chance of at most 2 * e^-surprise, just under 1 in 200.
 const surprise = 6.0
@@ -27,7 +28,7 @@ const surprise = 6.0
 const min_telling_capacity = 8
 
 pub fn Tally.of_levels(sizes: [Size?], capacity: Capacity) -> Tally {
-  require sizes.size <= 64
+  require sizes.size <= level_count
   claim (result.keys is :exact(_)) == every size in sizes { size is not none }
   claim match result.keys {
     :exact(count) => count == known_keys(sizes) and result.advice == exact_advice(sizes)
@@ -40,22 +41,8 @@ pub fn Tally.of_levels(sizes: [Size?], capacity: Capacity) -> Tally {
 
   match sizes.find_last_where(size => size is none) {
     none => Tally { keys: :exact(fewest_keys(sizes, capacity)), advice: exact_advice(sizes) }
-    some(last_crowded) => {
-      range = estimate(sizes, capacity, last_crowded)
-      if may_be_drained(sizes, capacity) {
-        unlimited = Int.max_value()
-        Tally { keys: :estimate(Estimate { ..range, high: unlimited }), advice: unlimited }
-      } else {
-        Tally { keys: :estimate(range), advice: max(capacity + 1, room_for(range.high)) }
-      }
-    }
+    some(last_crowded) => estimate(sizes, capacity, last_crowded)
   }
-}
-
-// Repairing every listed key empties the levels that aren't crowded. They're then no longer a
-// sample of the keys, and nothing else bounds the total from above.
-fn may_be_drained(sizes: [Size?], capacity: Capacity) -> Bool {
-  capacity >= min_telling_capacity and sizes.all(size => size is none | some(0))
 }
 
 // A capacity lists everything just when it holds the fullest level.
@@ -80,7 +67,7 @@ fn room_for(key_count: Int) -> Int {
 
 // The fewest keys that these levels can hold, which is just what they hold if none is crowded.
 fn fewest_keys(sizes: [Size?], capacity: Capacity) -> Int {
-  require sizes.size <= 64
+  require sizes.size <= level_count
   claim if sizes.has(none) {
     result > known_keys(sizes) + capacity
   } else {
@@ -96,8 +83,8 @@ fn fewest_in_level(size: Size?, capacity: Capacity) -> Int {
 
 // One key in 2^at reaches level `at` or a sparser one, so each such stretch of levels is a sample.
 // All of them bound the total from below, and those with no crowded level bound it from above.
-fn estimate(sizes: [Size?], capacity: Capacity, last_crowded: Size) -> Estimate {
-  require last_crowded < sizes.size <= 64
+fn estimate(sizes: [Size?], capacity: Capacity, last_crowded: Size) -> Tally {
+  require last_crowded < sizes.size <= level_count
 
   // The levels past the last crowded one hold about as many keys as it does.
   crowd = F64(capacity + 1)
@@ -116,11 +103,22 @@ fn estimate(sizes: [Size?], capacity: Capacity, last_crowded: Size) -> Estimate 
   // An unlucky seed can give bounds that cross, and forged levels can give some that no Int holds.
   whole_low = low.to_int_clamped(fewest_keys(sizes, capacity))
   whole_high = high.to_int_clamped(whole_low)
-  Estimate {
-    low: whole_low,
-    likely: likely.to_int_clamped(whole_low, whole_high),
-    high: whole_high,
+  whole_likely = likely.to_int_clamped(whole_low, whole_high)
+
+  (upper_end, advice) = if has_upper_end(sizes, capacity) {
+    (whole_high, max(capacity + 1, room_for(whole_high)))
+  } else {
+    (no_upper_end, no_upper_end)
   }
+
+  range = Estimate { low: whole_low, likely: whole_likely, high: upper_end }
+  Tally { keys: :estimate(range), advice }
+}
+
+// Repairing every listed key empties the levels that aren't crowded. They're then no longer a
+// sample of the keys, and nothing else bounds the total from above.
+fn has_upper_end(sizes: [Size?], capacity: Capacity) -> Bool {
+  capacity < min_telling_capacity or sizes.any(size => size is some(known) and known > 0)
 }
 
 // Bounds the mean size of a sample that had `seen` keys: from below if the tilt is positive, and

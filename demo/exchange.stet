@@ -1,7 +1,7 @@
 // Two servers each keep a large sketch. They find all of their differences in two rounds: a small
 // sketch says how large a one is needed. README.md shows this code.
 
-import survivors { Sketch }
+import survivors { Sketch, no_upper_end }
 
 // The other server's side of a round.
 fn reply(theirs: Sketch, capacity: Int) -> List<u8> {
@@ -15,7 +15,7 @@ fn exchange(ours: Sketch, theirs: Sketch) {
   tally = ours.count_differences(small)
   Console.print(match tally.keys {
     :exact(count) => "Exactly {count} keys differ."
-    :estimate(range) if range.high == Int.max_value() => "At least {range.low} keys differ."
+    :estimate(range) if range.high == no_upper_end => "At least {range.low} keys differ."
     :estimate(range) => "About {range.likely} keys differ ({range.low} to {range.high})."
   })
 
