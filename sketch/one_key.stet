@@ -20,7 +20,11 @@ pub fn Sketch.net_count(self, key: Int) -> i128 fails Crowded {
     @is_explained_by(@recover().survivors(), level_of(@seed, key))
   }
 
-  if @levels[level_of(@seed, key)].is_empty() and not @fits_seed() { fail Crowded {} }
+  // A damaged seed, from an old save, can send a key to an empty level, which would wrongly give 0.
+  // Such a seed also makes every used level look crowded, so a sketch like that can't be trusted,
+  // though its seed may be sound. `net_difference` needs no such test, since it refuses a seed that
+  // doesn't match the other sketch's.
+  if @levels[level_of(@seed, key)].is_empty() and @is_crowded_throughout() { fail Crowded {} }
   @count_from_level(key)
 }
 
@@ -47,11 +51,10 @@ pub fn Sketch.net_difference(self, other: Sketch, key: Int) -> i128 fails Mismat
     @differs_by(other, @differences(other).survivors(), level_of(@seed, key))
   }
 
-  // Damage to either seed makes them differ, so this needs no other level to vouch for them.
   @minus(other).count_from_level(key)
 }
 
-// Returns a key's net count from its own level alone, which takes the seed on trust.
+// Returns a key's net count from its own level alone.
 fn Sketch.count_from_level(self, key: Int) -> i128 fails Crowded {
   claim fails == (@recover_level(level_of(@seed, key)) is none)
   claim if succeeds {
@@ -65,17 +68,16 @@ fn Sketch.count_from_level(self, key: Int) -> i128 fails Crowded {
   found.first_where(survivor => survivor.key == key)?.count else 0
 }
 
-// Whether some level's keys check under this seed, or there are no keys. An old save's seed may be
-// damaged, and then sends a key to the wrong level, which still checks if it's empty.
-fn Sketch.fits_seed(self) -> Bool {
-  claim result == (@recover() != :partial([]))
+// Whether some levels are in use, and all of those are crowded.
+fn Sketch.is_crowded_throughout(self) -> Bool {
+  claim result == (@recover() == :partial([]))
 
   proof found_is_sound(self, 0)
 
   // The sparse levels are the quickest to recover.
   for at in reverse 0..level_count {
-    if not @levels[at].is_empty() and @recover_level(at) is not none { return true }
+    if not @levels[at].is_empty() and @recover_level(at) is not none { return false }
   }
 
-  @is_empty()
+  not @is_empty()
 }
