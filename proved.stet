@@ -96,19 +96,7 @@ pub fn a_larger_sketch_merges_as_if_shrunk(small: Sketch, large: Sketch) -> Bool
   merged == merged_shrunk and subtracted == subtracted_shrunk
 }
 
-pub fn comparing_uses_the_smaller_capacity(ours: Sketch, theirs: Sketch) -> Bool {
-  proved require ours.can_absorb(theirs) or theirs.can_absorb(ours)
-  claim succeeds and result
-
-  capacity = min(ours.capacity, theirs.capacity)
-  (small_ours, small_theirs) = (ours.shrunk(capacity), theirs.shrunk(capacity))
-  (difference, small_difference) = (ours.minus(theirs), small_ours.minus(small_theirs))
-  proof survivors.totals_decide_equality(difference, small_difference)
-  ours.differences(theirs) == small_ours.differences(small_theirs)
-    and ours.count_differences(theirs) == small_ours.count_differences(small_theirs)
-}
-
-pub fn asking_uses_the_smaller_capacity(ours: Sketch, theirs: Sketch, key: Int) -> Bool {
+pub fn comparing_uses_the_smaller_capacity(ours: Sketch, theirs: Sketch, key: Int) -> Bool {
   proved require ours.can_absorb(theirs) or theirs.can_absorb(ours)
   claim succeeds and result
 
@@ -118,7 +106,9 @@ pub fn asking_uses_the_smaller_capacity(ours: Sketch, theirs: Sketch, key: Int) 
   proof survivors.totals_decide_equality(difference, small_difference)
   answer: i128? = ours.net_difference(theirs, key) catch Crowded(_) { none }
   small_answer: i128? = small_ours.net_difference(small_theirs, key) catch Crowded(_) { none }
-  answer == small_answer
+  ours.differences(theirs) == small_ours.differences(small_theirs)
+    and ours.count_differences(theirs) == small_ours.count_differences(small_theirs)
+    and answer == small_answer
 }
 
 // Comparing loses nothing: it gives every example that a sketch of just the extra updates would.

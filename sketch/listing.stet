@@ -112,11 +112,10 @@ pub fn Sketch.recover(self) -> Recovery {
 pub fn Sketch.differences(self, other: Sketch) -> Recovery fails Mismatch {
   claim fails == (@seed != other.seed)
   claim (fails :different_seeds) == (@seed != other.seed)
+
+  // It says that nothing differs just when the two are equal at the smaller capacity.
   claim (succeeds and result is :complete(all) and all.is_empty())
     == (@is_part_of(other) or other.is_part_of(self))
-  claim if @capacity == other.capacity {
-    (succeeds and result is :complete(all) and all.is_empty()) == (self == other)
-  }
 
   // A key only comes back if its level's fingerprints differ by just what was found there.
   claim if succeeds {
@@ -130,12 +129,7 @@ pub fn Sketch.differences(self, other: Sketch) -> Recovery fails Mismatch {
     every at in 0..level_count { @differs_by(other, all, at) }
   }
 
-  difference = @minus(other)
-  prove if difference.is_empty() and @has_same_seed_and_capacity(other) { self == other } by {
-    totals_decide_equality(self, other)
-  }
-
-  difference.recover()
+  @minus(other).recover()
 }
 
 // Returns all of a level's survivors, or none if it's crowded or damaged. A saved level that has
