@@ -1,5 +1,6 @@
 // Laws about several calls. Each is a function that makes those calls, and is only here for its
-// proof.
+// proof. They're under the headings of "What's proved" in README.md, in its order. A rule about
+// just one call is a claim on that function, in the file that its heading names.
 
 import ./algebra/field
 import ./envelope
@@ -7,7 +8,7 @@ import ./hashes { Seed }
 import ./level { fingerprint_slot, level_count }
 import ./survivors { Capacity, Crowded, Malformed, Recovery, Sketch, Survivor, TooLarge, level_of }
 
-pub data Update { key: Int, count: Int }
+// Updates and merging. See also sketch/updates.stet, and `level_of` in survivors.stet.
 
 pub fn removing_undoes_adding(edit sketch: Sketch, update: Update) {
   claim sketch == old sketch
@@ -24,6 +25,14 @@ pub fn a_count_left_out_is_one(edit sketch: Sketch, added: Int, removed: Int) {
   sketch.remove(added, 1)
   sketch.remove(removed)
   sketch.add(removed, 1)
+  proof survivors.totals_decide_equality(sketch, old sketch)
+}
+
+pub fn subtracting_undoes_merging(edit sketch: Sketch, other: Sketch) {
+  claim sketch == old sketch
+
+  sketch.merge(other)
+  sketch.subtract(other)
   proof survivors.totals_decide_equality(sketch, old sketch)
 }
 
@@ -56,29 +65,6 @@ pub fn merging_joins_streams(seed: Seed, capacity: Capacity, updates: [Update], 
   merged == whole
 }
 
-pub fn subtracting_undoes_merging(edit sketch: Sketch, other: Sketch) {
-  claim sketch == old sketch
-
-  sketch.merge(other)
-  sketch.subtract(other)
-  proof survivors.totals_decide_equality(sketch, old sketch)
-}
-
-pub fn shrinking_is_starting_smaller(
-  seed: Seed,
-  large: Capacity,
-  small: Capacity,
-  updates: [Update],
-) -> Bool {
-  require small <= large
-  claim succeeds and result
-
-  shrunk = after_updates(Sketch.new(seed, large), updates).shrunk(small)
-  direct = after_updates(Sketch.new(seed, small), updates)
-  proof survivors.totals_decide_equality(shrunk, direct)
-  shrunk == direct
-}
-
 pub fn a_larger_sketch_merges_as_if_shrunk(small: Sketch, large: Sketch) -> Bool {
   proved require small.can_absorb(large)
   claim succeeds and result
@@ -96,6 +82,53 @@ pub fn a_larger_sketch_merges_as_if_shrunk(small: Sketch, large: Sketch) -> Bool
   merged == merged_shrunk and subtracted == subtracted_shrunk
 }
 
+pub fn shrinking_is_starting_smaller(
+  seed: Seed,
+  large: Capacity,
+  small: Capacity,
+  updates: [Update],
+) -> Bool {
+  require small <= large
+  claim succeeds and result
+
+  shrunk = after_updates(Sketch.new(seed, large), updates).shrunk(small)
+  direct = after_updates(Sketch.new(seed, small), updates)
+  proof survivors.totals_decide_equality(shrunk, direct)
+  shrunk == direct
+}
+
+// Queries. See also sketch/listing.stet.
+
+// This is what the chance of error rests on. If a list passed and were wrong about some key's net
+// count, that key's fingerprint would have to be the one value in 2^64 that makes the totals agree.
+pub fn answers_match_the_stream(seed: Seed, capacity: Capacity, updates: [Update]) -> Recovery {
+  claim every survivor in result.survivors() {
+    agrees_on_level(seed, result.survivors(), updates, level_of(seed, survivor.key))
+  }
+
+  claim if result is :complete(all) {
+    every at in 0..level_count { agrees_on_level(seed, all, updates, at) }
+  }
+
+  empty = Sketch.new(seed, capacity)
+  sketch = after_updates(empty, updates)
+  prove every at in 0..level_count {
+    sketch.total(at, fingerprint_slot) == field.residue(stream_fingerprint(seed, updates, at))
+  } by {
+    prove effect(empty, updates, at, fingerprint_slot) == stream_fingerprint(seed, updates, at)
+  }
+
+  recovery = sketch.recover()
+  prove every at in 0..level_count {
+    if sketch.is_explained_by(recovery.survivors(), at) {
+      agrees_on_level(seed, recovery.survivors(), updates, at)
+    }
+  }
+
+  recovery
+}
+
+// That goes for listing the differences, counting them and asking about one key.
 pub fn comparing_uses_the_smaller_capacity(ours: Sketch, theirs: Sketch, key: Int) -> Bool {
   proved require ours.can_absorb(theirs) or theirs.can_absorb(ours)
   claim succeeds and result
@@ -109,19 +142,6 @@ pub fn comparing_uses_the_smaller_capacity(ours: Sketch, theirs: Sketch, key: In
   ours.differences(theirs) == small_ours.differences(small_theirs)
     and ours.count_differences(theirs) == small_ours.count_differences(small_theirs)
     and answer == small_answer
-}
-
-// Comparing loses nothing: it gives every example that a sketch of just the extra updates would.
-pub fn differences_recover_what_was_merged(theirs: Sketch, extra: Sketch) -> Bool {
-  proved require theirs.has_same_seed_and_capacity(extra)
-  claim succeeds and result
-
-  var ours = copy theirs
-  ours.merge(extra)
-  var difference = copy ours
-  difference.subtract(theirs)
-  proof survivors.totals_decide_equality(difference, extra)
-  ours.differences(theirs) == extra.recover()
 }
 
 // What two streams share has no effect on their differences, however large it is.
@@ -157,34 +177,23 @@ pub fn differences_ignore_what_is_shared(
   ours.differences(theirs) == ours_alone.differences(theirs_alone)
 }
 
-// This is what the chance of error rests on. If a list passed and were wrong about some key's net
-// count, that key's fingerprint would have to be the one value in 2^64 that makes the totals agree.
-pub fn answers_match_the_stream(seed: Seed, capacity: Capacity, updates: [Update]) -> Recovery {
-  claim every survivor in result.survivors() {
-    agrees_on_level(seed, result.survivors(), updates, level_of(seed, survivor.key))
-  }
+// Comparing loses nothing: it gives every example that a sketch of just the extra updates would.
+pub fn differences_recover_what_was_merged(theirs: Sketch, extra: Sketch) -> Bool {
+  proved require theirs.has_same_seed_and_capacity(extra)
+  claim succeeds and result
 
-  claim if result is :complete(all) {
-    every at in 0..level_count { agrees_on_level(seed, all, updates, at) }
-  }
-
-  empty = Sketch.new(seed, capacity)
-  sketch = after_updates(empty, updates)
-  prove every at in 0..level_count {
-    sketch.total(at, fingerprint_slot) == field.residue(stream_fingerprint(seed, updates, at))
-  } by {
-    prove effect(empty, updates, at, fingerprint_slot) == stream_fingerprint(seed, updates, at)
-  }
-
-  recovery = sketch.recover()
-  prove every at in 0..level_count {
-    if sketch.is_explained_by(recovery.survivors(), at) {
-      agrees_on_level(seed, recovery.survivors(), updates, at)
-    }
-  }
-
-  recovery
+  var ours = copy theirs
+  ours.merge(extra)
+  var difference = copy ours
+  difference.subtract(theirs)
+  proof survivors.totals_decide_equality(difference, extra)
+  ours.differences(theirs) == extra.recover()
 }
+
+// Asking about one key, and counting. Their only law is `comparing_uses_the_smaller_capacity`,
+// above. The rest are in sketch/one_key.stet and sketch/counting.stet.
+
+// Saves. See also sketch/saves.stet.
 
 pub fn saved_bytes_read_back(sketch: Sketch, require_checksum: Bool) -> Bool {
   claim succeeds and result
@@ -198,6 +207,13 @@ pub fn old_saves_read_back(sketch: Sketch) -> Bool {
   Sketch.from_bytes(sketch.bare_bytes()) == sketch
 }
 
+pub fn equal_sketches_have_equal_bytes(a: Sketch, b: Sketch) -> Bool {
+  proved require a == b
+  claim result
+
+  a.to_bytes() == b.to_bytes()
+}
+
 // Requiring a checksum refuses whatever doesn't start like a new save, and changes nothing else.
 pub fn requiring_a_checksum_changes_nothing_else(encoded: [u8]) -> Bool {
   claim result
@@ -205,13 +221,6 @@ pub fn requiring_a_checksum_changes_nothing_else(encoded: [u8]) -> Bool {
   usual: Sketch? = Sketch.from_bytes(encoded) catch _ { none }
   strict: Sketch? = Sketch.from_bytes(encoded, require_checksum: true) catch _ { none }
   if envelope.is_marked(encoded) { strict == usual } else { strict is none }
-}
-
-pub fn equal_sketches_have_equal_bytes(a: Sketch, b: Sketch) -> Bool {
-  proved require a == b
-  claim result
-
-  a.to_bytes() == b.to_bytes()
 }
 
 // A limit only ever turns a sketch that's above it into `TooLarge`.
@@ -235,6 +244,8 @@ pub fn a_limit_changes_nothing_else(
   unlimited == limited
 }
 
+// Any input. See also the `must` lines in survivors.stet.
+
 // A parameter's type can hide a limit, which the package's own proof against panics takes as given.
 // So this passes a plain Int for every number, with only the limits that README.md states.
 pub fn only_the_stated_limits_panic(seed: Seed, sketch: Sketch, encoded: [u8], number: Int) {
@@ -257,6 +268,10 @@ pub fn only_the_stated_limits_panic(seed: Seed, sketch: Sketch, encoded: [u8], n
   updated.add(number, number)
   updated.remove(number, number)
 }
+
+// The terms that these laws are written in
+
+pub data Update { key: Int, count: Int }
 
 fn after_updates(start: Sketch, updates: [Update]) -> Sketch {
   claim has_absorbed(result, start, updates)
