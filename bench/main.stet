@@ -2,39 +2,42 @@
 // removed.
 
 import survivors { Capacity, Sketch }
+import ./timing { time_of, timed }
 
 const key_count = 5_000_000
 
 fn slowest_question(sketch: Sketch) -> Duration {
   var slowest = 0s
   for key in 0..100 {
-    start = Clock.monotonic()
-    _ = sketch.net_count(key) catch _ {}
-    slowest = max(slowest, Clock.monotonic() - start)
+    asking = time_of(() => {
+      _ = sketch.net_count(key) catch _ {}
+    })
+
+    slowest = max(slowest, asking)
   }
 
   slowest
 }
 
 fn print_query_times(sketch: Sketch) {
-  start = Clock.monotonic()
-  drawn = sketch.draw() else panic("some keys survive")
-  drawn_at = Clock.monotonic()
-  outcome = match sketch.recover() {
+  (drawn, drawing) = timed(() => sketch.draw() else panic("some keys survive"))
+  (recovery, recovering) = timed(() => sketch.recover())
+  outcome = match recovery {
     :complete(found) => "all {found.size}"
     :partial(found) => "{found.size} of many"
   }
 
-  recovery_time = Clock.monotonic() - drawn_at
-  Console.print("  drew {drawn.key} in {drawn_at - start}, recovered {outcome} in {recovery_time}")
+  Console.print("  drew {drawn.key} in {drawing}, recovered {outcome} in {recovering}")
   Console.print("  asked about a key in at most {slowest_question(sketch)}")
 }
 
 fn measure(capacity: Capacity) {
   var sketch = Sketch.new(Random.bytes(survivors.seed_size), capacity)
-  start = Clock.monotonic()
-  for key in 0..key_count { sketch.add(key) }
-  nanoseconds = (Clock.monotonic() - start).micros() * 1000 / key_count
+  updating = time_of(() => {
+    for key in 0..key_count { sketch.add(key) }
+  })
+
+  nanoseconds = updating.micros() * 1000 / key_count
   Console.print("capacity {capacity}: {nanoseconds} ns an update, {sketch.to_bytes().size} bytes")
   print_query_times(sketch)
 

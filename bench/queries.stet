@@ -3,28 +3,21 @@
 
 import codec
 import survivors { Capacity, Sketch }
+import ./timing { time_of, timed }
 
 const seed = "0123456789abcdef"
-
-fn time_of<E>(work: fn() fails E) -> Duration {
-  start = Clock.monotonic()
-  work()
-  Clock.monotonic() - start
-}
 
 fn measure(capacity: Capacity, key_count: Size) {
   var sketch = Sketch.new(seed, capacity)
   for key in 0..key_count { sketch.add(key) }
 
-  start = Clock.monotonic()
-  listed = sketch.recover().survivors()
-  recovering = Clock.monotonic() - start
-  counting = time_of(() => { _ = sketch.count_survivors() })
-  counting_shrunk = time_of(() => { _ = sketch.shrunk(16).count_survivors() })
+  (recovery, recovering) = timed(() => sketch.recover())
+  counting = time_of(() => sketch.count_survivors())
+  counting_shrunk = time_of(() => sketch.shrunk(16).count_survivors())
 
   // The last key that's listed is in the densest level that can be recovered, which is the slowest.
-  last = listed.last() else panic("some keys are listed")
-  asking = time_of(() => { _ = sketch.net_count(last.key) })
+  last = recovery.survivors().last() else panic("some keys are listed")
+  asking = time_of(() => sketch.net_count(last.key))
 
   Console.print("{key_count} keys at capacity {capacity}: recovered in {recovering}")
   Console.print("  counted in {counting}, or shrunk to 16 and counted in {counting_shrunk}")
@@ -45,6 +38,6 @@ fn main() {
 
   save = slow_save()
   sketch = Sketch.from_bytes(save)
-  recovering = time_of(() => { _ = sketch.recover() })
+  recovering = time_of(() => sketch.recover())
   Console.print("{save.size} bytes of capacity {sketch.capacity}: recovered in {recovering}")
 }
