@@ -1,8 +1,8 @@
 // Times the queries that get slow as the capacity grows, and one on bytes that were made to be
 // slow.
 
-import codec
 import survivors { Capacity, Sketch }
+import ../test/old_save
 import ./timing { time_of, timed }
 
 const seed = "0123456789abcdef"
@@ -27,9 +27,8 @@ fn measure(capacity: Capacity, key_count: Size) {
 // An old save of one level, whose fingerprint is 1, and whose sums are a 1 and 1,970 zeros, twice
 // over. They stand for 1,971 roots of unity, which are all found before the level is refused.
 fn slow_save() -> List<u8> {
-  header = codec.from_hex("82ad17e9eca102e79bf7fe79660f") else panic("it's hex")
   half = concat([[u8(1)], List.filled(1970, u8(0))])
-  concat([header, half, half, [0x01, 0x50], seed])
+  old_save.with_one_level(half + half, 1, seed)
 }
 
 fn main() {

@@ -1,18 +1,12 @@
 // The 200 KB save of an empty sketch of capacity 100,000 takes 200 MB to read. With a limit, it's
 // refused in under 20 MB, whether it's old or new.
 
-import codec
 import survivors { Sketch, TooLarge }
 import tasks
+import ./old_save
 
 const capacity = 100_000
 const seed = "0123456789abcdef"
-
-// What the releases before the checksum wrote: one level, whose sums and fingerprint are all 0.
-fn old_save() -> List<u8> {
-  header = codec.from_hex("82ad17e9eca102e79bf7fe7a400d03") else panic("it's hex")
-  concat([header, List.filled(2 * capacity + 1, u8(0)), [0x50], seed])
-}
 
 fn outcome_in_20_mb(save: [u8], max_capacity: Int) -> Text {
   tasks.isolated(limits: tasks.Limits { memory: 20_000_000 }, () => {
@@ -25,7 +19,8 @@ fn outcome_in_20_mb(save: [u8], max_capacity: Int) -> Text {
 
 fn main() {
   empty = Sketch.new(seed, capacity)
-  for save in [empty.to_bytes(), old_save()] {
+  empty_old_save = old_save.with_one_level(List.filled(2 * capacity, u8(0)), 0, seed)
+  for save in [empty.to_bytes(), empty_old_save] {
     if Sketch.from_bytes(save) != empty { panic("with no limit, the save didn't read") }
     if outcome_in_20_mb(save, 64) != "too large" { panic("it wasn't refused in 20 MB") }
 
