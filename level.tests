@@ -1,6 +1,6 @@
 const seed: Seed = [7; 16]
 
-fn level_of(survivors: [Survivor], capacity: Capacity) -> Level {
+fn level_holding(survivors: [Survivor], capacity: Capacity) -> Level {
   var level = Level.new(capacity)
   for survivor in survivors { level.add(seed, survivor.key, survivor.count) }
 
@@ -15,11 +15,11 @@ test "a full level gives back extreme keys and counts" {
     Survivor { key: Int.max_value(), count: 1 },
   ]
 
-  expect level_of(survivors, 4).recover(seed)?.sorted_by(survivor => survivor.key) == survivors
+  expect level_holding(survivors, 4).recover(seed)?.sorted_by(survivor => survivor.key) == survivors
 }
 
 test "a crowded level gives nothing back until enough has been removed" {
-  var level = level_of(List.filled_by(20, key => Survivor { key, count: 1 }), 3)
+  var level = level_holding(List.filled_by(20, key => Survivor { key, count: 1 }), 3)
   for key in reverse 0..20 {
     level.add(seed, key, -1)
     expect level.recover(seed)?.size == if key <= 3 { some(key) } else { none }
@@ -29,21 +29,21 @@ test "a crowded level gives nothing back until enough has been removed" {
 }
 
 test "the fingerprint refuses a key that only the sums suggest" {
-  level = level_of([Survivor { key: 10, count: 1 }, Survivor { key: 20, count: 1 }], 1)
+  level = level_holding([Survivor { key: 10, count: 1 }, Survivor { key: 20, count: 1 }], 1)
   expect power_sums.solve(level.sums) == [Term { point: 15, weight: 2 }]
   expect level.recover(seed) is none
 }
 
 test "the fingerprint notices survivors whose sums all cancel" {
   counts = [1, -4, 6, -4, 1]
-  level = level_of(List.filled_by(5, key => Survivor { key, count: counts[key] }), 2)
+  level = level_holding(List.filled_by(5, key => Survivor { key, count: counts[key] }), 2)
   expect level.sums == [0, 0, 0, 0]
   expect not level.is_empty() and level.recover(seed) is none
 }
 
 test "a key that's gone or repeated is refused, though the fingerprint matches" {
   right = [Survivor { key: 10, count: 3 }]
-  level = level_of(right, 2)
+  level = level_holding(right, 2)
   expect level.accepts(right, seed)
 
   wrong = each(

@@ -1,5 +1,5 @@
-// Fills one level to the largest capacity that README.md speaks of, with keys and counts of full
-// width. All of them come back, and none do once there's one more.
+// Fills one level to a capacity of 512, with keys and counts of full width. All of them come back,
+// they're counted exactly, and one can be asked about. None come back once there's one more.
 
 import random
 import siphash

@@ -1,5 +1,6 @@
-// Draws from five million survivors and counts them, which only the sparse levels can do, and then
-// finds the few that are left once the rest have been removed.
+// Samples five million survivors, counts them and asks about one, which only the sparse levels can
+// do. It repairs the differences from an empty sketch that are listed, and asks about each. Then it
+// saves the sketch and reads it back, removes all but a few keys, and finds those that are left.
 
 import survivors { Sketch, Survivor }
 
