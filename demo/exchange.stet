@@ -1,5 +1,5 @@
 // Two servers each keep a large sketch. They find all of their differences in two rounds: a small
-// sketch says how large a one is needed. README.md shows this code.
+// sketch says how large a one is needed.
 
 import survivors { Sketch, no_upper_end }
 
